@@ -1,0 +1,76 @@
+// Pictures, and sprites, which are pictures with an anchor.
+
+pub type Color = u32 where it <= 0xffffff  // 0xRRGGBB
+
+// The rows run from top to bottom. A pixel that is none is clear.
+pub data Picture { width: Size, rows: List<List<Color?>> }
+  where every row in rows { row.size == width }
+
+pub fn Picture.height(self) -> Size { @rows.size }
+
+// Everything beyond the picture's edges is clear.
+pub fn Picture.pixel(self, x: Int, y: Int) -> Color? {
+  if 0 <= x < @width and 0 <= y < @rows.size { @rows[y][x] } else { none }
+}
+
+// The anchor is a corner between pixels, measured from the picture's top left corner. It may lie
+// outside the picture.
+pub data Sprite { picture: Picture, anchor_x: Int, anchor_y: Int }
+
+// What a game shows at (x, y) when it draws the sprite with its anchor at (0, 0).
+pub spec fn Sprite.shows(self, x: Int, y: Int) -> Color? {
+  column = @anchor_x + x
+  row = @anchor_y + y
+  is_inside = 0 <= column < @picture.width and 0 <= row < @picture.rows.size
+  if is_inside { @picture.rows[row][column] } else { none }
+}
+
+// The smallest range of 0..size that holds every position that is used.
+fn used_range(is_used: [Bool]) -> (Size, Size) {
+  claim result.0 <= result.1 <= is_used.size
+  claim every at in 0..is_used.size {
+    if is_used[at] { result.0 <= at < result.1 }
+  }
+
+  first = is_used.find_where(used => used) else return (0, 0)
+  last = is_used.find_last_where(used => used) else return (0, 0)
+  (first, last + 1)
+}
+
+fn Picture.used_rows(self) -> (Size, Size) {
+  claim result.0 <= result.1 <= @rows.size
+  claim every y in 0..@rows.size {
+    every x in 0..@width {
+      if @rows[y][x] is not none { result.0 <= y < result.1 }
+    }
+  }
+
+  used_range(@rows.map(row => row.any(pixel => pixel is not none)))
+}
+
+fn Picture.used_columns(self) -> (Size, Size) {
+  claim result.0 <= result.1 <= @width
+  claim every y in 0..@rows.size {
+    every x in 0..@width {
+      if @rows[y][x] is not none { result.0 <= x < result.1 }
+    }
+  }
+
+  used_range(List.filled_by(@width, x => @rows.any(row => row[x] is not none)))
+}
+
+// Cuts off the clear rows and columns around the picture.
+pub fn Sprite.trimmed(self) -> Sprite {
+  // No visible pixel is lost, changed or moved in relation to the anchor.
+  claim every x: Int, y: Int { result.shows(x, y) == @shows(x, y) }
+
+  (top, bottom) = @picture.used_rows()
+  (left, right) = @picture.used_columns()
+  rows = List.filled_by(bottom - top, y => copy @picture.rows[top + y][left..right])
+
+  Sprite {
+    picture: Picture { width: right - left, rows },
+    anchor_x: @anchor_x - left,
+    anchor_y: @anchor_y - top,
+  }
+}
