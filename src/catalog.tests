@@ -1,0 +1,108 @@
+import ./model { Vector }
+
+fn catalog_of(text: Str) -> Catalog {
+  var catalog = Catalog {}
+  catalog.read(text)
+  catalog
+}
+
+const sample = """
+  // A comment
+  material w #102030 A0b0C0  // The # is optional.
+  material W #ffffff
+  shadow #000001
+
+  model step
+  layer x2
+    Ww.
+    www
+  layer
+    ..W
+    ...
+  model dot
+  layer
+  w
+  """
+
+test "shades are read in order" {
+  palette = catalog_of(sample).palette
+  expect palette.ramps == Map.of_pairs([('w', [0x102030, 0xa0b0c0]), ('W', [0xffffff])])
+  expect palette.ground_shadow == 1
+}
+
+test "layers are stacked from the bottom, and the last row is the front" {
+  models = catalog_of(sample).models
+  expect models.keys() == ["step", "dot"]
+  step = models["step"]
+  expect (step.width, step.depth, step.height) == (3, 2, 3)
+  expect List.filled_by(3, z => step.cube(Vector { x: 0, y: 1, z })) == ['W', 'W', none]
+  expect List.filled_by(3, z => step.cube(Vector { x: 2, y: 1, z })) == [none, none, 'W']
+  expect List.filled_by(3, z => step.cube(Vector { x: 2, y: 0, z })) == ['w', 'w', none]
+}
+
+test "a file from a Windows editor reads the same" {
+  expect catalog_of("\u{feff}" + sample.replace("\n", "\r\n")) == catalog_of(sample)
+}
+
+test "a later file uses earlier materials, but can't continue a model" {
+  var catalog = catalog_of(sample)
+  catalog.read("model third\nlayer\nW")
+  expect catalog.models.keys() == ["step", "dot", "third"]
+  expect catalog.read("layer\nW") fails Mistake { line: 1, problem: :stray_layer, .. }
+}
+
+// Reads these lines, separated by semicolons, after a first line that gives shades for w.
+fn mistake_in(lines: Str) -> (Int, Problem)? {
+  _ = catalog_of("material w #000000\n" + lines.replace(";", "\n")) catch mistake {
+    return (mistake.line, mistake.problem)
+  }
+
+  none
+}
+
+test "mistakes in shades" {
+  expect mistake_in(each("material", "material a", "material ab #000000", "material . #000000"))
+    == (2, :bad_material)
+  color = each("#12345", "#1234567", "#12345g", "+12345", "##123456", "red")
+  expect mistake_in("material a #000000 {color}") == (2, :bad_color)
+  expect mistake_in("material w #111111") == (2, :second_material)
+  expect mistake_in("shadow #000000 #111111") == (2, :bad_shadow)
+  expect mistake_in("shadow #000000;shadow #000000") == (3, :second_shadow)
+}
+
+test "mistakes in models" {
+  expect mistake_in("model a;layer;w w") == (4, :unknown_line)
+  expect mistake_in(each("model", "model a b")) == (2, :bad_model)
+  expect mistake_in("model a;layer;w;model a") == (5, :second_model)
+  expect mistake_in("layer") == (2, :stray_layer)
+  expect mistake_in("w") == (2, :stray_row)
+  expect mistake_in("model a;w") == (3, :stray_row)
+  expect mistake_in("model a;layer;ww;layer;w") == (6, :uneven_row)
+  expect mistake_in("model a;layer;w;layer;w;w") == (5, :uneven_layer)
+  expect mistake_in("model a;layer;layer;w") == (3, :empty_layer)
+  expect mistake_in("model a") == (2, :empty_model)
+  expect mistake_in("model a;layer;..;model b") == (2, :empty_model)
+}
+
+test "a layer is repeated from 1 to 1000 times" {
+  expect mistake_in("model a;layer {each("x1", "x1000")};w") is none
+  repeat = each("x0", "x1001", "x-1", "2", "x", "x2 x2", "x99999999999999999999")
+  expect mistake_in("model a;layer {repeat};w") == (3, :bad_layer)
+}
+
+test "a wrong cell is reported with its column" {
+  start = "material w #000000\nmodel a\nlayer\n"
+  expect catalog_of("{start}  w.q") fails Mistake { line: 4, column: 5, problem: :unknown_letter }
+  expect catalog_of("{start}wé") fails Mistake { line: 4, column: 2, problem: :bad_cell }
+}
+
+test "damaged text is either read, or refused with one of its lines" (at: u16, mark: Char?) {
+  cut = Int(at) % sample.size
+  text = if mark is some(new) {
+    "{sample[..cut]}{new}{sample[cut + 1..]}"
+  } else {
+    "{sample[..cut]}"
+  }
+
+  _ = catalog_of(text) catch mistake { expect 1 <= mistake.line <= text.lines().size }
+}
