@@ -12,6 +12,11 @@ pub fn Vector.times(self, factor: Int) -> Vector {
   Vector { x: @x * factor, y: @y * factor, z: @z * factor }
 }
 
+// Rounds down, so a point over the size of a cube is the cell that it's in.
+pub fn Vector.over(self, divisor: Int) -> Vector {
+  Vector { x: @x.floor_div(divisor), y: @y.floor_div(divisor), z: @z.floor_div(divisor) }
+}
+
 pub type Model {
   pub readonly width: Size,
   pub readonly depth: Size,
