@@ -1,0 +1,101 @@
+// The camera looks down at about 30 degrees, with no perspective. A cube's edges are rounded to
+// suit the pixel grid, so that diagonal edges step two across for one up, as drawn ones do.
+import ./model { Model, Vector }
+import ./rays { Ray }
+
+// How many pixels wide a cube is, seen from the front.
+pub type Scale = Int where 1 <= it <= 32
+
+// The camera either faces the model's front, or its front left corner.
+pub type Angle = straight | diagonal
+
+pub type Camera {
+  angle: Angle,
+  pub readonly units: Int,  // How many make a cube's edge. It puts every pixel on a whole number.
+  pub readonly pivot: Vector,  // The ground point that a sprite's anchor marks.
+  right: Vector,  // How far a cube's edges go across the screen, in eighths of a pixel.
+  up: Vector,  // The same, up the screen.
+  sight: Vector,  // The direction of every pixel's ray.
+  corner: Vector,  // The model's back right top corner.
+}
+
+// How many pixels tall a cube's side is. That's the scale times cos 30 degrees.
+fn rise(scale: Scale) -> Int { (scale * 866 + 500) / 1000 }
+
+// How far a cube's edge goes across a diagonal view, in quarter pixels. That's the scale over the
+// square root of 2, in whole pixels unless that would make a turning model swell or shrink by more
+// than 7%.
+table slant(scale: Scale) -> Int {
+  1    => 3
+  2    => 6
+  5    => 14
+  else => 4 * ((scale * 707 + 500) / 1000)
+}
+
+pub fn Camera.new(model: Model, scale: Scale, angle: Angle) -> Camera {
+  claim 2 * result.pivot.x == model.width * result.units
+  claim 2 * result.pivot.y == model.depth * result.units
+  claim result.pivot.z == 0
+
+  (tall, across) = (rise(scale), slant(scale))
+  (units, right, up, sight) = match angle {
+    :straight => (
+      256 * scale,
+      Vector { x: 8 * scale, y: 0, z: 0 },
+      Vector { x: 0, y: 4 * scale, z: 8 * tall },
+      Vector { x: 0, y: 2 * tall, z: -scale },
+    )
+    :diagonal => (
+      256 * across,
+      Vector { x: 2 * across, y: -2 * across, z: 0 },
+      Vector { x: across, y: across, z: 8 * tall },
+      Vector { x: 4 * tall, y: 4 * tall, z: -across },
+    )
+  }
+
+  corner = Vector { x: model.width, y: model.depth, z: model.height }.times(units)
+  pivot = Vector { x: corner.x / 2, y: corner.y / 2, z: 0 }
+  Camera { angle, units, pivot, right, up, sight, corner }
+}
+
+// The pixel that a point falls in, counted right and down from the anchor.
+pub fn Camera.pixel_of(self, point: Vector) -> (Int, Int) {
+  offset = point.minus(@pivot)
+  (offset.dot(@right).floor_div(8 * @units), (-offset.dot(@up)).floor_div(8 * @units))
+}
+
+// The point on the ground that's seen at the middle of a pixel.
+pub fn Camera.ground_at(self, x: Int, y: Int) -> Vector {
+  (across, away) = (2 * x + 1, -(2 * y + 1))  // In half pixels.
+  @pivot.plus(match @angle {
+    :straight => Vector { x: across, y: 2 * away, z: 0 }.times(128)
+    :diagonal => Vector { x: 2 * away + across, y: 2 * away - across, z: 0 }.times(256)
+  })
+}
+
+// The ray through the middle of a pixel. It starts above the model.
+pub fn Camera.ray(self, x: Int, y: Int) -> Ray {
+  steps_back = @corner.z / -@sight.z + 1
+  Ray { origin: @ground_at(x, y).minus(@sight.times(steps_back)), direction: @sight, units: @units }
+}
+
+// A rectangle of pixels, counted from the anchor.
+pub data Frame { left: Int, top: Int, width: Size, height: Size }
+
+// The pixels that the model's box covers.
+pub fn Camera.frame(self) -> Frame {
+  var left = 0, right = 0, top = 0, bottom = 0
+  for x in [0, @corner.x] {
+    for y in [0, @corner.y] {
+      for z in [0, @corner.z] {
+        (column, row) = @pixel_of(Vector { x, y, z })
+        left = min(left, column)
+        right = max(right, column)
+        top = min(top, row)
+        bottom = max(bottom, row)
+      }
+    }
+  }
+
+  Frame { left, top, width: right - left + 1, height: bottom - top + 1 }
+}
