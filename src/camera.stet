@@ -13,6 +13,7 @@ pub type Camera {
   angle: Angle,
   pub readonly units: Int,  // How many make a cube's edge. It puts every pixel on a whole number.
   pub readonly pivot: Vector,  // The ground point that a sprite's anchor marks.
+  pub readonly sun: Vector,  // The direction that the light comes from.
   right: Vector,  // How far a cube's edges go across the screen, in eighths of a pixel.
   up: Vector,  // The same, up the screen.
   sight: Vector,  // The direction of every pixel's ray.
@@ -30,6 +31,12 @@ table slant(scale: Scale) -> Int {
   2    => 6
   5    => 14
   else => 4 * ((scale * 707 + 500) / 1000)
+}
+
+// The sun is halfway between the two angles' axes, so it stays put on the screen as a model turns.
+table sun(angle: Angle) -> Vector {
+  :straight => Vector { x: -12, y: -5, z: 20 }
+  :diagonal => Vector { x: -12, y: 5, z: 20 }
 }
 
 pub fn Camera.new(model: Model, scale: Scale, angle: Angle) -> Camera {
@@ -55,7 +62,7 @@ pub fn Camera.new(model: Model, scale: Scale, angle: Angle) -> Camera {
 
   corner = Vector { x: model.width, y: model.depth, z: model.height }.times(units)
   pivot = Vector { x: corner.x / 2, y: corner.y / 2, z: 0 }
-  Camera { angle, units, pivot, right, up, sight, corner }
+  Camera { angle, units, pivot, sun: sun(angle), right, up, sight, corner }
 }
 
 // The pixel that a point falls in, counted right and down from the anchor.

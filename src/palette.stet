@@ -1,5 +1,5 @@
 // The shades that the artist supplied. No other module makes up a visible color.
-import ./picture { Color }
+import ./picture { Color, Picture }
 
 // A material is known by the letter that it's typed as.
 pub type Material = u8 where it is 'a'..='z' | 'A'..='Z'
@@ -17,6 +17,15 @@ pub data Palette {
 
 pub spec fn Palette.supplies(self, color: Color) -> Bool {
   @ground_shadow == color or any _, ramp in @ramps { ramp.has(color) }
+}
+
+// Every visible pixel of the picture is a supplied shade.
+pub spec fn Palette.covers(self, picture: Picture) -> Bool {
+  every row in picture.rows {
+    every pixel in row {
+      if pixel is some(color) { @supplies(color) }
+    }
+  }
 }
 
 // Spreads the levels of light over the ramp, so only full light gets the lightest shade.

@@ -1,0 +1,105 @@
+import ./catalog { Catalog }
+import ./model { Vector }
+import ./sketches { sketch_of }
+
+// With this ramp, a pixel's color is its level of light. The material b is all 9.
+const shades = """
+  material a 000000 000001 000002 000003 000004 000005 000006 000007 000008
+  material b 000009
+  """
+
+// Semicolons separate the model's layers, and spaces separate their rows.
+fn view_of(layers: Str, scale: Scale, facing: Facing) -> Sprite {
+  var catalog = Catalog {}
+  catalog.read("{shades}\nmodel m\nlayer\n" + layers.replace(";", " layer ").replace(" ", "\n"))
+  draw(catalog.models["m"], catalog.palette, scale, facing)
+}
+
+// Where each pixel of this color is, counted from the anchor.
+fn places_of(color: Color, sprite: Sprite) -> List<(Int, Int)> {
+  var places = List<(Int, Int)>()
+  for y, row in sprite.picture.rows {
+    for x, pixel in row {
+      if pixel == color { places.push((x - sprite.anchor_x, y - sprite.anchor_y)) }
+    }
+  }
+
+  places
+}
+
+test "a cube from the front" {
+  cube = view_of("a", 4, :south)
+  expect (cube.anchor_x, cube.anchor_y) == (2, 4)
+  expect sketch_of(cube.picture) == """
+    8888
+    8888
+    6666
+    6666
+    6666
+    """
+}
+
+test "a cube from a corner" {
+  cube = view_of("a", 6, :south_east)
+  expect (cube.anchor_x, cube.anchor_y) == (4, 7)
+  expect sketch_of(cube.picture) == """
+    ...88...
+    .888888.
+    68888884
+    66688444
+    66664444
+    66664444
+    66664444
+    .666444.
+    ...64...
+    """
+}
+
+test "the front faces the way that the view's name says" {
+  (facing, right, down) = each(
+    (Facing.south, 0, 1),
+    (Facing.south_east, 1, 1),
+    (Facing.east, 1, 0),
+    (Facing.north_east, 1, -1),
+    (Facing.north, 0, -1),
+    (Facing.north_west, -1, -1),
+    (Facing.west, -1, 0),
+    (Facing.south_west, -1, 1),
+  )
+  middle = places_of(9, view_of("... .b. ...", 6, facing))[0]
+  front = places_of(9, view_of("... ... .b.", 6, facing))[0]
+  expect ((front.0 - middle.0).sign(), (front.1 - middle.1).sign()) == (right, down)
+}
+
+test "a post in the middle stays still while an arm swings around it" {
+  facing = each(Facing.all)
+  scale: Scale = each(1, 2, 3, 4, 5, 6)
+  post = "..... ..a.. .....;".repeat(3)
+  lopsided = view_of("..... ..aaa ....a;{post}..... ..b.. .....", scale, facing)
+  alone = view_of("a;a;a;a;b", scale, if facing.angle == :straight { :south } else { :south_east })
+  expect places_of(9, lopsided) == places_of(9, alone)
+}
+
+type Side = Int where 1 <= it <= 4
+type Place = Int where 0 <= it <= 3
+type SmallScale = Int where 1 <= it <= 7
+
+test "air around a model, or above it, moves and cuts nothing" (
+  size: (Side, Side, Side),
+  holes: List<(Place, Place, Place)>,
+  scale: SmallScale,
+  facing: Facing,
+) {
+  palette = Palette { ramps: Map.of_pairs([('a', [0, 1, 2, 3, 4, 5, 6, 7, 8])]) }
+  model = Model(size.0, size.1, size.2, cell => {
+    if holes.any(hole => cell == Vector { x: hole.0, y: hole.1, z: hole.2 }) { none } else { 'a' }
+  })
+
+  padded = Model(size.0 + 2, size.1 + 4, size.2 + 1, cell => {
+    model.cube(cell.minus(Vector { x: 1, y: 2, z: 0 }))
+  })
+
+  (tight, loose) = (draw(model, palette, scale, facing), draw(padded, palette, scale, facing))
+  expect tight.picture == loose.picture
+  if tight.picture.width > 0 { expect tight == loose }
+}
