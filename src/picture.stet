@@ -6,11 +6,30 @@ pub type Color = u32 where it <= 0xffffff  // 0xRRGGBB
 pub data Picture { width: Size, rows: List<List<Color?>> }
   where every row in rows { row.size == width }
 
+pub fn Picture.clear(width: Size, height: Size) -> Picture {
+  Picture { width, rows: List.filled(height, List.filled_by(width, _ => none)) }
+}
+
 pub fn Picture.height(self) -> Size { @rows.size }
 
-// Everything beyond the picture's edges is clear.
-pub fn Picture.pixel(self, x: Int, y: Int) -> Color? {
-  if 0 <= x < @width and 0 <= y < @rows.size { @rows[y][x] } else { none }
+// Copies another picture over this one, with its top left corner at (left, top).
+pub fn Picture.paste(edit self, other: Picture, left: Size, top: Size) {
+  require left + other.width <= @width, top + other.rows.size <= @rows.size
+  claim @width == old @width and @rows.size == old @rows.size
+  claim every y in 0..@rows.size {
+    every x in 0..@width {
+      @rows[y][x]
+        == if left <= x < left + other.width and top <= y < top + other.rows.size {
+          other.rows[y - top][x - left]
+        } else {
+          (old @rows)[y][x]
+        }
+    }
+  }
+
+  for y, row in other.rows {
+    for x, pixel in row { @rows[top + y][left + x] = pixel }
+  }
 }
 
 // The anchor is a corner between pixels, measured from the picture's top left corner. It may lie
