@@ -1,0 +1,75 @@
+// Draws every model from every direction, and records where each view is on the sheet.
+import parallel
+import ./camera { Scale }
+import ./catalog { Catalog }
+import ./packing { Place, are_apart }
+import ./palette { Palette }
+import ./picture { Picture, Sprite }
+import ./sheet
+import ./view { Facing }
+
+data View { model: Text, facing: Facing, sprite: Sprite }
+
+// The anchor is measured from the top left corner of the place.
+pub data Entry { model: Text, facing: Facing, place: Place, anchor_x: Int, anchor_y: Int }
+
+pub data Atlas { sheet: Picture, entries: List<Entry> }
+
+pub fn build(catalog: Catalog, scale: Scale) -> Atlas {
+  claim catalog.palette.covers(result.sheet)
+
+  var wanted = List<(Text, Facing)>()
+  for name, _ in catalog.models {
+    for facing in Facing.all { wanted.push((name, facing)) }
+  }
+
+  views = parallel.map(wanted, ((name, facing)) => {
+    sprite = view.draw(catalog.models[name], catalog.palette, scale, facing)
+    View { model: name, facing, sprite }
+  })
+
+  arrange(views)
+}
+
+// A game that follows this entry gets the view's own pixels and anchor.
+spec fn leads_to(entry: Entry, on_sheet: Picture, drawn: View) -> Bool {
+  entry.model == drawn.model
+    and entry.facing == drawn.facing
+    and entry.anchor_x == drawn.sprite.anchor_x
+    and entry.anchor_y == drawn.sprite.anchor_y
+    and sheet.holds(on_sheet, entry.place, drawn.sprite.picture)
+}
+
+fn arrange(views: [View]) -> Atlas {
+  claim result.entries.size == views.size
+  claim every i in 0..views.size { leads_to(result.entries[i], result.sheet, views[i]) }
+  claim every i in 0..views.size {
+    every j in 0..views.size {
+      if views[i].sprite.picture == views[j].sprite.picture {
+        result.entries[i].place == result.entries[j].place
+      } else {
+        are_apart(result.entries[i].place, result.entries[j].place)
+      }
+    }
+  }
+
+  claim every palette: Palette {
+    if every drawn in views { palette.covers(drawn.sprite.picture) } {
+      palette.covers(result.sheet)
+    }
+  }
+
+  packed = sheet.assemble(views.map(drawn => drawn.sprite.picture))
+  entries = List.filled_by(views.size, i => {
+    View { model, facing, sprite } = views[i]
+    Entry {
+      model,
+      facing,
+      place: packed.places[i],
+      anchor_x: sprite.anchor_x,
+      anchor_y: sprite.anchor_y,
+    }
+  })
+
+  Atlas { sheet: packed.picture, entries }
+}

@@ -1,0 +1,31 @@
+// Semicolons separate the lines of the models.
+fn atlas_of(models: Str) -> Atlas {
+  var catalog = Catalog {}
+  catalog.read("material a 000001 000002 000003\nmaterial b 000004\n" + models.replace(";", "\n"))
+  build(catalog, 4)
+}
+
+fn place_count(atlas: Atlas) -> Int { Set.of(atlas.entries.map(entry => entry.place)).size }
+
+test "each model has its eight views, in order" {
+  atlas = atlas_of("model z;layer;a;model y;layer;b")
+  expect atlas.entries.size == 16
+  for at, entry in atlas.entries {
+    expect (entry.model[..], entry.facing) == (["z", "y"][at / 8], Facing.all[at % 8])
+  }
+}
+
+test "a model needs only as many places as it has different sides" {
+  expect place_count(atlas_of("model crate;layer x2;bab;aaa;bab")) == 2
+  expect place_count(atlas_of("model bench;layer;bab")) == 4
+  expect place_count(atlas_of("model hook;layer;b..;aaa;layer;...;..b")) == 8
+}
+
+test "views that share a place keep their own anchors" {
+  // At this scale, it takes two cells to move a diagonal view by whole pixels.
+  atlas = atlas_of("model middle;layer;..a..;model left;layer;a....")
+  (middle, left) = (atlas.entries[0], atlas.entries[8])
+  expect place_count(atlas) == 2
+  expect left.place == middle.place
+  expect (left.anchor_x, left.anchor_y) == (middle.anchor_x + 8, middle.anchor_y)
+}
