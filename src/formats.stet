@@ -1,0 +1,94 @@
+// Writes the sheet as SVG and as PPM, and the index as JSON.
+import json { Json }
+import markup
+import ./atlas { Atlas }
+import ./camera { Scale }
+import ./palette { Palette }
+import ./picture { Color, Picture }
+
+fn hex(color: Color) -> Text { "#{Int(color).hex(6)}" }
+
+// There's one path for each color, made of that color's runs of pixels. Clear pixels aren't drawn.
+pub fn svg(sheet: Picture) -> Text {
+  var runs = Map<Color, Text>()
+  for y, row in sheet.rows {
+    var x = 0
+    for run in row.chunks_by(pixel => pixel) {
+      if run[0] is some(color) {
+        runs.get_or_insert(color, "").add("M{x} {y}h{run.size}v1h-{run.size}z")
+      }
+
+      x += run.size
+    }
+  }
+
+  var paths = List<Html>()
+  for color, outline in runs { paths.push("<path fill='{hex(color)}' d='{outline}'/>\n") }
+
+  // Without crispEdges, a zoomed sheet would have blended colors that nobody supplied.
+  (width, height) = (sheet.width, sheet.height())
+  document: Html = """
+    <svg xmlns="http://www.w3.org/2000/svg" width="{width}" height="{height}" viewBox="0 0 {width} {height}" shape-rendering="crispEdges">
+    {paths}</svg>
+
+    """
+  document.xml()
+}
+
+// The color that stands for clear in a PPM. It's magenta, or the next one down that isn't a shade.
+pub fn key_color(palette: Palette) -> Color? {
+  claim if result is some(key) { not palette.supplies(key) }
+
+  for down in 0..=0xffffff {
+    key = Color((0xff00ff - down).floor_mod(0x1000000))
+    if palette.ground_shadow != key and not palette.ramps.any((_, ramp) => ramp.has(key)) {
+      return key
+    }
+  }
+
+  none
+}
+
+pub fn ppm(sheet: Picture, key: Color) -> List<u8> {
+  var bytes = concat(["P6\n{sheet.width} {sheet.height()}\n255\n"])
+  for row in sheet.rows {
+    for pixel in row { bytes.extend((pixel else key).be_bytes()[1..]) }
+  }
+
+  bytes
+}
+
+pub data Index is Json {
+  width: Int,
+  height: Int,
+  scale: Int,
+  ppm_key: Text,
+  views: List<IndexedView>,
+}
+
+pub data IndexedView is Json {
+  model: Text,
+  facing: Text,
+  x: Int,
+  y: Int,
+  width: Int,
+  height: Int,
+  anchor_x: Int,
+  anchor_y: Int,
+}
+
+pub fn index(atlas: Atlas, scale: Scale, key: Color) -> Text {
+  views = atlas.entries.map(entry => IndexedView {
+    model: entry.model,
+    facing: entry.facing.name,
+    x: entry.place.x,
+    y: entry.place.y,
+    width: entry.place.width,
+    height: entry.place.height,
+    anchor_x: entry.anchor_x,
+    anchor_y: entry.anchor_y,
+  })
+
+  (width, height) = (atlas.sheet.width, atlas.sheet.height())
+  json.pretty(json.encode(Index { width, height, scale, ppm_key: hex(key), views })) + "\n"
+}
