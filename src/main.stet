@@ -10,7 +10,7 @@ import ./formats
 data Options {
   files: Files,      // the materials and models, read in order
   out: cli.File,     // the folder for sheet.svg, sheet.ppm and their index, sheet.json
-  scale: Scale = 4,  // how many pixels wide a cube is, from 1 to 32
+  scale: Scale = 4,  // how many pixels wide a cube is
 }
 
 type Files = List<cli.File> where it.size > 0

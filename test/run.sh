@@ -24,6 +24,9 @@ expect_text made/here/sheet.svg '#405060'
 expect_text made/here/sheet.json '"facing": "south_west"'
 test "$(head -n 1 made/here/sheet.ppm)" = P6
 
+expect_exit 0 "$PROGRAM" "$(dirname "$0")/../examples/warehouse.txt" --out made/here
+expect_text made/here/sheet.json '"model": "forklift"'
+
 printf 'model cube\nlayer\na\n' > typo.txt
 expect_exit 1 "$PROGRAM" typo.txt --out made/here
 expect_text err 'typo.txt:3:1: no material'
