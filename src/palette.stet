@@ -7,9 +7,6 @@ pub type Material = u8 where it is 'a'..='z' | 'A'..='Z'
 // A material's shades, from darkest to lightest.
 pub type Ramp = List<Color> where it.size > 0
 
-pub const full_light = 8
-pub type Light = Int where 0 <= it <= full_light
-
 pub data Palette {
   ramps: Map<Material, Ramp> = Map(),
   ground_shadow: Color? = none,  // Without it, no shadow is drawn on the ground.
@@ -28,21 +25,21 @@ pub spec fn Palette.covers(self, picture: Picture) -> Bool {
   }
 }
 
-// Spreads the levels of light over the ramp, so only full light gets the lightest shade.
-pub fn Palette.shade(self, material: Material, light: Light) -> Color {
+// The shade that's this many steps down from the lightest. A ramp that runs out gives its darkest.
+pub fn Palette.shade(self, material: Material, steps_down: Size) -> Color {
   require @ramps.has(material)
   claim @ramps[material].has(result)
   claim @supplies(result)
 
   ramp = @ramps[material]
-  ramp[light * (ramp.size - 1) / full_light]
+  ramp[max(ramp.size - 1 - steps_down, 0)]
 }
 
 fn shades_used(ramp: Ramp) -> List<Color> {
   palette = Palette { ramps: Map.of_pairs([('a', ramp)]) }
-  List.filled_by(full_light + 1, light => palette.shade('a', light))
+  List.filled_by(5, steps_down => palette.shade('a', steps_down))
 }
 
-expect shades_used([7]) == [7, 7, 7, 7, 7, 7, 7, 7, 7]
-expect shades_used([1, 2, 3]) == [1, 1, 1, 1, 2, 2, 2, 2, 3]
-expect shades_used([1, 2, 3, 4, 5]) == [1, 1, 2, 2, 3, 3, 4, 4, 5]
+expect shades_used([7]) == [7, 7, 7, 7, 7]
+expect shades_used([1, 2, 3]) == [3, 2, 1, 1, 1]
+expect shades_used([1, 2, 3, 4, 5]) == [5, 4, 3, 2, 1]

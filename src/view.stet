@@ -2,7 +2,7 @@
 import ./camera { Angle, Camera, Scale }
 import ./lighting
 import ./model { Model }
-import ./palette { Light, Material, Palette }
+import ./palette { Material, Palette }
 import ./picture { Color, Picture, Sprite }
 import ./rays
 
@@ -21,7 +21,7 @@ pub table Facing | quarter_turns: Size | angle: Angle {
 
 // What one pixel's ray found.
 type Sample = surface(Surface) | open_ground
-type Surface { material: Material, light: Light }
+type Surface { material: Material, steps_down: Size }
 
 // The palette has to have a ramp for each of the model's materials.
 pub fn draw(model: Model, palette: Palette, scale: Scale, facing: Facing) -> Sprite {
@@ -41,7 +41,7 @@ pub fn draw(model: Model, palette: Palette, scale: Scale, facing: Facing) -> Spr
 
 fn sample(model: Model, camera: Camera, x: Int, y: Int) -> Sample {
   hit = rays.trace(model, camera.ray(x, y)) else return :open_ground
-  :surface(Surface { material: hit.material, light: lighting.light_at(camera, hit) })
+  :surface(Surface { material: hit.material, steps_down: lighting.steps_down(camera, hit) })
 }
 
 fn paint(samples: [List<Sample>], width: Size, palette: Palette) -> Picture {
@@ -54,7 +54,7 @@ fn color_of(found: Sample, palette: Palette) -> Color? {
   claim if result is some(color) { palette.supplies(color) }
 
   match found {
-    :surface(surface) => palette.shade(surface.material, surface.light)
+    :surface(surface) => palette.shade(surface.material, surface.steps_down)
     :open_ground => none
   }
 }

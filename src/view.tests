@@ -2,9 +2,9 @@ import ./catalog { Catalog }
 import ./model { Vector }
 import ./sketches { sketch_of }
 
-// With this ramp, a pixel's color is its level of light. The material b is all 9.
+// With this ramp, a pixel's color is how many steps down it is. The material b is all 9.
 const shades = """
-  material a 000000 000001 000002 000003 000004 000005 000006 000007 000008
+  material a 000007 000004 000003 000002 000001 000000
   material b 000009
   """
 
@@ -31,11 +31,11 @@ test "a cube from the front" {
   cube = view_of("a", 4, :south)
   expect (cube.anchor_x, cube.anchor_y) == (2, 4)
   expect sketch_of(cube.picture) == """
-    8888
-    8888
-    6666
-    6666
-    6666
+    0000
+    0000
+    1111
+    1111
+    1111
     """
 }
 
@@ -43,15 +43,15 @@ test "a cube from a corner" {
   cube = view_of("a", 6, :south_east)
   expect (cube.anchor_x, cube.anchor_y) == (4, 7)
   expect sketch_of(cube.picture) == """
-    ...88...
-    .888888.
-    68888884
-    66688444
-    66664444
-    66664444
-    66664444
-    .666444.
-    ...64...
+    ...00...
+    .000000.
+    10000002
+    11100222
+    11112222
+    11112222
+    11112222
+    .111222.
+    ...12...
     """
 }
 
