@@ -89,13 +89,18 @@ pub fn Camera.ray(self, x: Int, y: Int) -> Ray {
 // A rectangle of pixels, counted from the anchor.
 pub data Frame { left: Int, top: Int, width: Size, height: Size }
 
-// The pixels that the model's box covers.
+// The pixels that the model's box and its shadow cover.
 pub fn Camera.frame(self) -> Frame {
   var left = 0, right = 0, top = 0, bottom = 0
+  shadow_reach = Vector { ..@sun, z: 0 }.times(-@corner.z).over(@sun.z)
   for x in [0, @corner.x] {
     for y in [0, @corner.y] {
-      for z in [0, @corner.z] {
-        (column, row) = @pixel_of(Vector { x, y, z })
+      for offset in [
+        Vector { x: 0, y: 0, z: 0 },
+        Vector { x: 0, y: 0, z: @corner.z },
+        shadow_reach,
+      ] {
+        (column, row) = @pixel_of(Vector { x, y, z: 0 }.plus(offset))
         left = min(left, column)
         right = max(right, column)
         top = min(top, row)

@@ -20,7 +20,7 @@ pub table Facing | quarter_turns: Size | angle: Angle {
 }
 
 // What one pixel's ray found.
-type Sample = surface(Surface) | open_ground
+type Sample = surface(Surface) | shadowed_ground | open_ground
 type Surface { material: Material, steps_down: Size }
 
 // The palette has to have a ramp for each of the model's materials.
@@ -40,8 +40,12 @@ pub fn draw(model: Model, palette: Palette, scale: Scale, facing: Facing) -> Spr
 }
 
 fn sample(model: Model, camera: Camera, x: Int, y: Int) -> Sample {
-  hit = rays.trace(model, camera.ray(x, y)) else return :open_ground
-  :surface(Surface { material: hit.material, steps_down: lighting.steps_down(camera, hit) })
+  hit = rays.trace(model, camera.ray(x, y)) else {
+    is_shadowed = lighting.is_in_shadow(model, camera, camera.ground_at(x, y))
+    return if is_shadowed { :shadowed_ground } else { :open_ground }
+  }
+
+  :surface(Surface { material: hit.material, steps_down: lighting.steps_down(model, camera, hit) })
 }
 
 fn paint(samples: [List<Sample>], width: Size, palette: Palette) -> Picture {
@@ -55,6 +59,7 @@ fn color_of(found: Sample, palette: Palette) -> Color? {
 
   match found {
     :surface(surface) => palette.shade(surface.material, surface.steps_down)
+    :shadowed_ground => palette.ground_shadow
     :open_ground => none
   }
 }

@@ -9,8 +9,8 @@ const shades = """
   """
 
 // Semicolons separate the model's layers, and spaces separate their rows.
-fn view_of(layers: Str, scale: Scale, facing: Facing) -> Sprite {
-  var catalog = Catalog {}
+fn view_of(layers: Str, scale: Scale, facing: Facing, ground_shadow: Color? = none) -> Sprite {
+  var catalog = Catalog { palette: Palette { ground_shadow } }
   catalog.read("{shades}\nmodel m\nlayer\n" + layers.replace(";", " layer ").replace(" ", "\n"))
   draw(catalog.models["m"], catalog.palette, scale, facing)
 }
@@ -55,6 +55,36 @@ test "a cube from a corner" {
     """
 }
 
+test "a shadow falls on the ground behind and to the right, if it has a color" {
+  expect sketch_of(view_of("a;a", 4, :south, ground_shadow: 8).picture) == """
+    0000.....
+    0000.....
+    1111.....
+    1111.....
+    1111.....
+    111188888
+    111188888
+    111188...
+    """
+}
+
+test "a floating cube shadows the floor below it, and not the floor nearer the sun" {
+  floor = view_of("aaaa aaaa;.... ....;.... .b..", 4, :south)
+  expect sketch_of(floor.picture) == """
+    ....9999........
+    ....9999........
+    ....9999........
+    ....9999........
+    0000999900000000
+    0000001111111000
+    0000001111111000
+    0000001111000000
+    1111111111111111
+    1111111111111111
+    1111111111111111
+    """
+}
+
 test "the front faces the way that the view's name says" {
   (facing, right, down) = each(
     (Facing.south, 0, 1),
@@ -90,7 +120,7 @@ test "air around a model, or above it, moves and cuts nothing" (
   scale: SmallScale,
   facing: Facing,
 ) {
-  palette = Palette { ramps: Map.of_pairs([('a', [0, 1, 2, 3, 4, 5, 6, 7, 8])]) }
+  palette = Palette { ramps: Map.of_pairs([('a', [0, 1, 2, 3, 4, 5, 6, 7, 8])]), ground_shadow: 9 }
   model = Model(size.0, size.1, size.2, cell => {
     if holes.any(hole => cell == Vector { x: hole.0, y: hole.1, z: hole.2 }) { none } else { 'a' }
   })
