@@ -20,7 +20,18 @@ pub fn steps_down(model: Model, camera: Camera, hit: Hit) -> Size {
 
   // A face that's turned from the sun is already as dark as a shadow would make it.
   shadow = if face != :shaded and is_in_shadow(model, camera, hit.point) { 1 } else { 0 }
-  face.steps_down + shadow
+  face.steps_down + shadow + if is_in_crevice(model, camera, hit) { 1 } else { 0 }
+}
+
+// A point is in a crevice if a cube stands on its face within a third of a cube of it.
+fn is_in_crevice(model: Model, camera: Camera, hit: Hit) -> Bool {
+  // These two run along the face, since the normal is along an axis.
+  across = Vector { x: hit.normal.y, y: hit.normal.z, z: hit.normal.x }.times(camera.units / 3)
+  along = Vector { x: across.y, y: across.z, z: across.x }
+  [(-1, -1), (-1, 1), (1, -1), (1, 1)].any(((a, b)) => {
+    probe = hit.point.plus(across.times(a)).plus(along.times(b))
+    model.cube(probe.over(camera.units)) is not none
+  })
 }
 
 pub fn is_in_shadow(model: Model, camera: Camera, point: Vector) -> Bool {

@@ -85,6 +85,16 @@ test "a floating cube shadows the floor below it, and not the floor nearer the s
     """
 }
 
+test "a floor is darker where it meets a wall" {
+  // The wall is on the right, so its shadow falls away from the floor.
+  expect sketch_of(view_of("aab;..b", 6, :south).picture).lines()[5] == "000000000011999999"
+}
+
+test "a flat wall has no crevices between its cubes" {
+  wall = view_of("aaa aaa;aaa aaa", each(3, 4, 6), :south)
+  expect wall.picture.rows.all(row => row.all(pixel => pixel == row[0]))
+}
+
 test "the front faces the way that the view's name says" {
   (facing, right, down) = each(
     (Facing.south, 0, 1),
