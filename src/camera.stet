@@ -65,6 +65,13 @@ pub fn Camera.new(model: Model, scale: Scale, angle: Angle) -> Camera {
   Camera { angle, units, pivot, sun: sun(angle), right, up, sight, corner }
 }
 
+// How far from the viewer a point is, over the ground, in `units` to a pixel up the screen.
+pub fn Camera.depth_of(self, point: Vector) -> Int { Vector { ..point, z: 0 }.dot(@up) / 8 }
+
+// Neighboring pixels that differ in depth by more than this get an outline. A drop of one cube
+// differs by its height and one pixel, and just counts. Any less would speckle narrow grooves.
+pub fn Camera.depth_jump(self) -> Int { @units * (@up.z + 7) / 8 }
+
 // The pixel that a point falls in, counted right and down from the anchor.
 pub fn Camera.pixel_of(self, point: Vector) -> (Int, Int) {
   offset = point.minus(@pivot)
@@ -89,7 +96,7 @@ pub fn Camera.ray(self, x: Int, y: Int) -> Ray {
 // A rectangle of pixels, counted from the anchor.
 pub data Frame { left: Int, top: Int, width: Size, height: Size }
 
-// The pixels that the model's box and its shadow cover.
+// The pixels that the model's box and its shadow cover, and one more all around for the outline.
 pub fn Camera.frame(self) -> Frame {
   var left = 0, right = 0, top = 0, bottom = 0
   shadow_reach = Vector { ..@sun, z: 0 }.times(-@corner.z).over(@sun.z)
@@ -109,5 +116,5 @@ pub fn Camera.frame(self) -> Frame {
     }
   }
 
-  Frame { left, top, width: right - left + 1, height: bottom - top + 1 }
+  Frame { left: left - 1, top: top - 1, width: right - left + 3, height: bottom - top + 3 }
 }

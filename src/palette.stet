@@ -35,6 +35,13 @@ pub fn Palette.shade(self, material: Material, steps_down: Size) -> Color {
   ramp[max(ramp.size - 1 - steps_down, 0)]
 }
 
+pub fn Palette.outline(self, material: Material) -> Color {
+  require @ramps.has(material)
+  claim @supplies(result)
+
+  @ramps[material][0]
+}
+
 fn shades_used(ramp: Ramp) -> List<Color> {
   palette = Palette { ramps: Map.of_pairs([('a', ramp)]) }
   List.filled_by(5, steps_down => palette.shade('a', steps_down))

@@ -21,7 +21,7 @@ pub table Facing | quarter_turns: Size | angle: Angle {
 
 // What one pixel's ray found.
 type Sample = surface(Surface) | shadowed_ground | open_ground
-type Surface { material: Material, steps_down: Size }
+type Surface { material: Material, steps_down: Size, depth: Int }
 
 // The palette has to have a ramp for each of the model's materials.
 pub fn draw(model: Model, palette: Palette, scale: Scale, facing: Facing) -> Sprite {
@@ -35,7 +35,7 @@ pub fn draw(model: Model, palette: Palette, scale: Scale, facing: Facing) -> Spr
     List.filled_by(frame.width, x => sample(turned, camera, frame.left + x, frame.top + y))
   })
 
-  picture = paint(samples, frame.width, palette)
+  picture = paint(samples, frame.width, camera.depth_jump(), palette)
   Sprite { picture, anchor_x: -frame.left, anchor_y: -frame.top }.trimmed()
 }
 
@@ -45,18 +45,45 @@ fn sample(model: Model, camera: Camera, x: Int, y: Int) -> Sample {
     return if is_shadowed { :shadowed_ground } else { :open_ground }
   }
 
-  :surface(Surface { material: hit.material, steps_down: lighting.steps_down(model, camera, hit) })
+  :surface(Surface {
+    material: hit.material,
+    steps_down: lighting.steps_down(model, camera, hit),
+    depth: camera.depth_of(hit.point),
+  })
 }
 
-fn paint(samples: [List<Sample>], width: Size, palette: Palette) -> Picture {
+fn paint(samples: [List<Sample>], width: Size, depth_jump: Int, palette: Palette) -> Picture {
   claim palette.covers(result)
 
-  Picture { width, rows: samples.map(row => row.map(found => color_of(found, palette))) }
+  rows = List.filled_by(samples.size, y => {
+    List.filled_by(
+      width,
+      x => color_of(samples[y][x], outliner(samples, x, y, depth_jump), palette),
+    )
+  })
+
+  Picture { width, rows }
 }
 
-fn color_of(found: Sample, palette: Palette) -> Color? {
+// The material whose outline covers this pixel: that of its nearest neighbor, if that's well in
+// front of it. Drawing outlines on the far side of a jump keeps thin posts from being eaten away.
+fn outliner(samples: [List<Sample>], x: Int, y: Int, depth_jump: Int) -> Material? {
+  var nearest: Surface? = none
+  for (column, row) in [(x, y + 1), (x - 1, y), (x + 1, y), (x, y - 1)] {
+    if samples.get(row)?.get(column) is some(:surface(neighbor)) {
+      if nearest is not some(other) or neighbor.depth < other.depth { nearest = neighbor }
+    }
+  }
+
+  front = try nearest
+  if samples[y][x] is :surface(own) and own.depth - front.depth <= depth_jump { return none }
+  front.material
+}
+
+fn color_of(found: Sample, outline: Material?, palette: Palette) -> Color? {
   claim if result is some(color) { palette.supplies(color) }
 
+  if outline is some(material) { return palette.outline(material) }
   match found {
     :surface(surface) => palette.shade(surface.material, surface.steps_down)
     :shadowed_ground => palette.ground_shadow

@@ -2,10 +2,11 @@ import ./catalog { Catalog }
 import ./model { Vector }
 import ./sketches { sketch_of }
 
-// With this ramp, a pixel's color is how many steps down it is. The material b is all 9.
+// With this ramp, a pixel's color is how many steps down it is, and an outline is 7. The
+// material b is all 9, with an outline of 6.
 const shades = """
   material a 000007 000004 000003 000002 000001 000000
-  material b 000009
+  material b 000006 000009 000009 000009 000009
   """
 
 // Semicolons separate the model's layers, and spaces separate their rows.
@@ -29,70 +30,96 @@ fn places_of(color: Color, sprite: Sprite) -> List<(Int, Int)> {
 
 test "a cube from the front" {
   cube = view_of("a", 4, :south)
-  expect (cube.anchor_x, cube.anchor_y) == (2, 4)
+  expect (cube.anchor_x, cube.anchor_y) == (3, 5)
   expect sketch_of(cube.picture) == """
-    0000
-    0000
-    1111
-    1111
-    1111
+    .7777.
+    700007
+    700007
+    711117
+    711117
+    711117
+    .7777.
     """
 }
 
 test "a cube from a corner" {
   cube = view_of("a", 6, :south_east)
-  expect (cube.anchor_x, cube.anchor_y) == (4, 7)
+  expect (cube.anchor_x, cube.anchor_y) == (5, 8)
   expect sketch_of(cube.picture) == """
-    ...00...
-    .000000.
-    10000002
-    11100222
-    11112222
-    11112222
-    11112222
-    .111222.
-    ...12...
+    ....77....
+    ..770077..
+    .70000007.
+    7100000027
+    7111002227
+    7111122227
+    7111122227
+    7111122227
+    .71112227.
+    ..771277..
+    ....77....
     """
 }
 
 test "a shadow falls on the ground behind and to the right, if it has a color" {
   expect sketch_of(view_of("a;a", 4, :south, ground_shadow: 8).picture) == """
-    0000.....
-    0000.....
-    1111.....
-    1111.....
-    1111.....
-    111188888
-    111188888
-    111188...
+    .7777.....
+    700007....
+    700007....
+    711117....
+    711117....
+    711117....
+    7111178888
+    7111178888
+    7111178...
+    .7777.....
     """
 }
 
 test "a floating cube shadows the floor below it, and not the floor nearer the sun" {
   floor = view_of("aaaa aaaa;.... ....;.... .b..", 4, :south)
   expect sketch_of(floor.picture) == """
-    ....9999........
-    ....9999........
-    ....9999........
-    ....9999........
-    0000999900000000
-    0000001111111000
-    0000001111111000
-    0000001111000000
-    1111111111111111
-    1111111111111111
-    1111111111111111
+    .....6666.........
+    ....699996........
+    ....699996........
+    ....699996........
+    .7776999967777777.
+    700009999000000007
+    700000011111110007
+    700000011111110007
+    700000011110000007
+    711111111111111117
+    711111111111111117
+    711111111111111117
+    .7777777777777777.
     """
 }
 
 test "a floor is darker where it meets a wall" {
   // The wall is on the right, so its shadow falls away from the floor.
-  expect sketch_of(view_of("aab;..b", 6, :south).picture).lines()[5] == "000000000011999999"
+  expect sketch_of(view_of("aab;..b", 6, :south).picture).lines()[6] == "70000000000119999996"
 }
 
 test "a flat wall has no crevices between its cubes" {
   wall = view_of("aaa aaa;aaa aaa", each(3, 4, 6), :south)
-  expect wall.picture.rows.all(row => row.all(pixel => pixel == row[0]))
+  expect wall.picture.rows.all(row => row[1..row.size - 1].all(pixel => pixel == row[1]))
+}
+
+// The middle column of a view from the front, from top to bottom.
+fn profile_of(layers: Str) -> Text {
+  sketch_of(view_of(layers, 4, :south).picture).lines().map(row => row[3..4]).join("")
+}
+
+test "a drop behind an edge is outlined, but a step up and a change of material aren't" {
+  expect profile_of("a a a a;. . . a") == "7007001111117"
+  expect profile_of("a a;a .") == "700112101117"
+  expect profile_of("a b") == "700999996"
+}
+
+test "a flat top has no outline inside it at any scale" {
+  (scale, facing) = (each(1..=32), each(Facing.south, Facing.south_east))
+  for row in sketch_of(view_of("aa aa", scale, facing).picture).lines() {
+    expect not row.trim_chars(ascii_set(".7")).contains("7")
+  }
 }
 
 test "the front faces the way that the view's name says" {
