@@ -33,10 +33,10 @@ table slant(scale: Scale) -> Int {
   else => 4 * ((scale * 707 + 500) / 1000)
 }
 
-// The sun is halfway between the two angles' axes, so it stays put on the screen as a model turns.
+// These are one direction as each angle sees it, so the sun stays put while a model turns.
 table sun(angle: Angle) -> Vector {
-  :straight => Vector { x: -12, y: -5, z: 20 }
-  :diagonal => Vector { x: -12, y: 5, z: 20 }
+  :straight => Vector { x: -5, y: -5, z: 9 }
+  :diagonal => Vector { x: -7, y: 0, z: 9 }
 }
 
 pub fn Camera.new(model: Model, scale: Scale, angle: Angle) -> Camera {

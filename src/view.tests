@@ -62,16 +62,16 @@ test "a cube from a corner" {
 
 test "a shadow falls on the ground behind and to the right, if it has a color" {
   expect sketch_of(view_of("a;a", 4, :south, ground_shadow: 8).picture) == """
-    .7777.....
-    700007....
-    700007....
-    711117....
-    711117....
-    711117....
-    7111178888
-    7111178888
-    7111178...
-    .7777.....
+    .7777....
+    700007...
+    700007...
+    711117...
+    711117...
+    711117888
+    711117888
+    71111788.
+    711117...
+    .7777....
     """
 }
 
@@ -83,10 +83,10 @@ test "a floating cube shadows the floor below it, and not the floor nearer the s
     ....699996........
     ....699996........
     .7776999967777777.
-    700009999000000007
-    700000011111110007
-    700000011111110007
-    700000011110000007
+    700009999111100007
+    700000011111100007
+    700000011111000007
+    700000000000000007
     711111111111111117
     711111111111111117
     711111111111111117
