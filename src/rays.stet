@@ -37,6 +37,21 @@ fn Axis.is_past_model(self) -> Bool {
   (@cell < 0 and @step <= 0) or (@cell >= @size and @step >= 0)
 }
 
+// The time at which the ray comes within the model's extent on this axis, if it's heading for it.
+fn Axis.arrival(self) -> Int {
+  if @cell < 0 and @step > 0 { return @next_crossing + (-1 - @cell) * @period }
+  if @cell >= @size and @step < 0 { return @next_crossing + (@cell - @size) * @period }
+  0
+}
+
+// Makes all the crossings before this time at once.
+fn Axis.skip_to(edit self, time: Int) {
+  if @next_crossing >= time { return }
+  crossings = (time - @next_crossing).ceil_div(@period)
+  @cell += crossings * @step
+  @next_crossing += crossings * @period
+}
+
 // Moves into the next cell, and returns the time at which that happens.
 fn Axis.cross(edit self) -> Int {
   @cell += @step
@@ -53,6 +68,12 @@ pub fn trace(model: Model, ray: Ray) -> Hit? {
   var x = Axis(origin.x, direction.x, model.width, units, ticks)
   var y = Axis(origin.y, direction.y, model.depth, units, ticks)
   var z = Axis(origin.z, direction.z, model.height, units, ticks)
+
+  // There's only air until the ray has reached the model on all three axes.
+  arrival = max(x.arrival(), max(y.arrival(), z.arrival()))
+  x.skip_to(arrival)
+  y.skip_to(arrival)
+  z.skip_to(arrival)
 
   while not (x.is_past_model() or y.is_past_model() or z.is_past_model()) {
     (time, normal) = if z.next_crossing <= min(x.next_crossing, y.next_crossing) {
