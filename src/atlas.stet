@@ -17,6 +17,18 @@ pub data Atlas { sheet: Picture, entries: List<Entry> }
 
 pub fn build(catalog: Catalog, scale: Scale) -> Atlas {
   claim catalog.palette.covers(result.sheet)
+  claim every entry in result.entries {
+    catalog.models.has(entry.model)
+      and leads_to(
+        entry,
+        result.sheet,
+        view.draw(catalog.models[entry.model], catalog.palette, scale, entry.facing),
+      )
+  }
+
+  claim every a in result.entries {
+    every b in result.entries { a.place == b.place or are_apart(a.place, b.place) }
+  }
 
   var wanted = List<(Text, Facing)>()
   for name, _ in catalog.models {
@@ -32,17 +44,20 @@ pub fn build(catalog: Catalog, scale: Scale) -> Atlas {
 }
 
 // A game that follows this entry gets the view's own pixels and anchor.
-spec fn leads_to(entry: Entry, on_sheet: Picture, drawn: View) -> Bool {
-  entry.model == drawn.model
-    and entry.facing == drawn.facing
-    and entry.anchor_x == drawn.sprite.anchor_x
-    and entry.anchor_y == drawn.sprite.anchor_y
-    and sheet.holds(on_sheet, entry.place, drawn.sprite.picture)
+spec fn leads_to(entry: Entry, on_sheet: Picture, sprite: Sprite) -> Bool {
+  entry.anchor_x == sprite.anchor_x
+    and entry.anchor_y == sprite.anchor_y
+    and sheet.holds(on_sheet, entry.place, sprite.picture)
 }
 
 fn arrange(views: [View]) -> Atlas {
   claim result.entries.size == views.size
-  claim every i in 0..views.size { leads_to(result.entries[i], result.sheet, views[i]) }
+  claim every i, entry in result.entries {
+    entry.model == views[i].model
+      and entry.facing == views[i].facing
+      and leads_to(entry, result.sheet, views[i].sprite)
+  }
+
   claim every i in 0..views.size {
     every j in 0..views.size {
       if views[i].sprite.picture == views[j].sprite.picture {
