@@ -16,3 +16,22 @@
 5. Each view's anchor marks the same ground point, so my model doesn't jump as it turns.
 6. I never get an index beside a sheet that it doesn't describe.
 7. A typing mistake is reported with its line, and leaves my last sheet alone.
+
+## Other rules
+- The camera looks down at about 30 degrees, with no perspective. Edges are rounded to suit the pixel
+  grid, which changes a model's width by under 7% between a straight view and a diagonal one.
+- The sun is high, on the viewer's left and in front, and stays there as a model turns.
+- A crevice reaches a third of a cube from an inside corner, so at scales 1 and 2 few pixels get one.
+- An outline is one pixel wide. It lies on the far side of a silhouette, or of a jump in depth as
+  large as a drop of one cube, and has the nearer material's darkest shade.
+- A ramp that runs out of steps stays at its darkest. Only a ramp's darkest shade and its four
+  lightest are used.
+- Views that share a place may have different anchors, and an anchor may lie outside its view.
+- `ppm_key` is #ff00ff, or the next color down that isn't a supplied shade.
+- A material is one letter from a to z or A to Z, and has to be given above its first use, in that
+  file or an earlier one. A letter, a model's name or the shadow can't be given twice.
+- A color is six hex digits, and its # is optional. A model's name is one word.
+- A layer is repeated at most 1000 times. Otherwise only memory limits a model's size.
+- A row that's just `layer`, `model`, `material` or `shadow` is read as that word, and not as cubes.
+- A model with no cubes is a mistake, and so is a run with no models. Only the first mistake is shown.
+- A save that's cut short may leave sheets with no index. Running the command again mends that.
