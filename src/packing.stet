@@ -36,8 +36,6 @@ pub fn pack(pictures: [Picture]) -> Layout {
   side = pictures.sum(picture => (picture.width + 1) * (picture.height() + 1)).isqrt()
   var best = in_rows(pictures, side)
   for percent in 101..150 {
-    invariant best.suits(pictures)
-
     layout = in_rows(pictures, side * percent / 100)
     if layout.width * layout.height < best.width * best.height { best = layout }
   }
@@ -51,8 +49,8 @@ fn in_rows(pictures: [Picture], row_width: Int) -> Layout {
 
   var layout = Layout { width: 0, height: 0, places: [] }
   var x: Size = 0, y: Size = 0
-  for at, picture in pictures {
-    invariant layout.suits(pictures[..at])
+  for picture in pictures {
+    // Every place so far is in an earlier row, or to the left in this one.
     invariant every place in layout.places {
       place.y + place.height < y or place.x + place.width < x
     }

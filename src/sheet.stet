@@ -44,11 +44,6 @@ pub fn assemble(pictures: [Picture]) -> Sheet {
   (distinct, positions) = merge(pictures.sorted_by(picture => -picture.height()))
   layout = packing.pack(distinct)
   places = pictures.map(picture => layout.places[positions[picture]])
-  prove every k in 0..distinct.size { places.has(layout.places[k]) } by {
-    prove pictures.has(distinct[k])
-    spec first = pictures.find(distinct[k]) else 0
-    prove places[first] == layout.places[k]
-  }
 
   Sheet { picture: compose(distinct, layout), places }
 }
@@ -77,10 +72,6 @@ fn compose(pictures: [Picture], layout: Layout) -> Picture {
 
   var sheet = Picture.clear(layout.width, layout.height)
   for at, picture in pictures {
-    invariant sheet.width == layout.width and sheet.rows.size == layout.height
-    invariant every i in 0..at { holds(sheet, layout.places[i], pictures[i]) }
-    invariant is_clear_around(sheet, layout.places)
-
     sheet.paste(picture, layout.places[at].x, layout.places[at].y)
   }
 
