@@ -17,6 +17,13 @@ pub data Atlas { sheet: Picture, entries: List<Entry> }
 
 pub fn build(catalog: Catalog, scale: Scale) -> Atlas {
   claim catalog.palette.covers(result.sheet)
+
+  // Each model has its eight entries, in the order that it was typed, and there are no others.
+  claim result.entries.size == 8 * catalog.models.size
+  claim every at, entry in result.entries {
+    entry.model == catalog.models.keys()[at / 8] and entry.facing == Facing.all[at % 8]
+  }
+
   claim every entry in result.entries {
     catalog.models.has(entry.model)
       and leads_to(
@@ -26,15 +33,22 @@ pub fn build(catalog: Catalog, scale: Scale) -> Atlas {
       )
   }
 
+  // Views that match pixel for pixel share a place, and any others are kept apart.
   claim every a in result.entries {
-    every b in result.entries { a.place == b.place or are_apart(a.place, b.place) }
+    every b in result.entries {
+      if view.draw(catalog.models[a.model], catalog.palette, scale, a.facing).picture
+          == view.draw(catalog.models[b.model], catalog.palette, scale, b.facing).picture {
+        a.place == b.place
+      } else {
+        are_apart(a.place, b.place)
+      }
+    }
   }
 
-  var wanted = List<(Text, Facing)>()
-  for name, _ in catalog.models {
-    for facing in Facing.all { wanted.push((name, facing)) }
-  }
+  claim sheet.is_clear_around(result.sheet, result.entries.map(entry => entry.place))
 
+  names = catalog.models.keys()
+  wanted = List.filled_by(8 * names.size, at => (names[at / 8], Facing.all[at % 8]))
   views = parallel.map(wanted, ((name, facing)) => {
     sprite = view.draw(catalog.models[name], catalog.palette, scale, facing)
     View { model: name, facing, sprite }
@@ -68,6 +82,7 @@ fn arrange(views: [View]) -> Atlas {
     }
   }
 
+  claim sheet.is_clear_around(result.sheet, result.entries.map(entry => entry.place))
   claim every palette: Palette {
     if every drawn in views { palette.covers(drawn.sprite.picture) } {
       palette.covers(result.sheet)
