@@ -11,9 +11,7 @@ from xml.etree import ElementTree
 
 RAMPS = {"a": ["#000000", "#503010", "#a06020", "#ff00ff"], "b": ["#102040", "#4080ff"]}
 FACINGS = "south south_east east north_east north north_west west south_west".split()
-
-# For each scale, a cube's edge in pixels: across a diagonal view, and upright.
-EDGES = {1: (0.75, 1), 2: (1.5, 2), 4: (3, 3), 5: (3.5, 4), 6: (4, 5)}
+SHADOW = "#333333"
 
 
 def random_model(rng):
@@ -23,6 +21,14 @@ def random_model(rng):
         layers = [["".join(rng.choices("ab..", k=width)) for _ in range(depth)] for _ in range(height)]
         if any(row.strip(".") for layer in layers for row in layer):
             return layers
+
+
+def corners_model(width, depth, height):
+    """Returns a box that's air but for its corners, which reach as far as any model's can."""
+    def row(is_end):
+        return "".join("a" if is_end and x in (0, width - 1) else "." for x in range(width))
+
+    return [[row(z in (0, height - 1) and y in (0, depth - 1)) for y in range(depth)] for z in range(height)]
 
 
 def run(models, scale, shadow):
@@ -55,33 +61,45 @@ def read_svg():
     return pixels
 
 
-def silhouette(layers, facing, scale, slack):
-    """The pixels that the cubes and their outline cover, counted from the middle of the ground.
+def pixels_under(layers, edges, slack):
+    """The pixels that the cubes cover, counted from the middle of the ground.
 
-    It projects each cube forward and casts no rays. A pixel whose middle is exactly on an edge
-    counts if the slack is positive.
+    `edges` is how far a cube's three edges go on the screen. This projects each cube forward and
+    casts no rays. A pixel whose middle is exactly on an edge counts if the slack is positive.
     """
-    slant, rise = EDGES[scale]
-    turn = FACINGS.index(facing)
-    cos, sin = round(math.cos(turn * math.pi / 4)), round(math.sin(turn * math.pi / 4))
-    edge = slant if turn % 2 else scale
+    # A cube's image has two sides along each of its edges, so it's where three strips cross.
+    strips = [(u, v, sum(abs(a * v - b * u) for a, b in edges) / 2 + slack) for u, v in edges]
+    reach_x, reach_y = (math.ceil(sum(abs(edge[axis]) for edge in edges) / 2) for axis in (0, 1))
     covered = set()
     for z, layer in enumerate(layers):
         for back, row in enumerate(reversed(layer)):
             for across in (at for at, mark in enumerate(row) if mark != "."):
-                x, y = across + 0.5 - len(row) / 2, back + 0.5 - len(layer) / 2
-                middle_x = edge * (x * cos - y * sin)
-                middle_y = -edge * (x * sin + y * cos) / 2 - rise * (z + 0.5)
-                for i, j in itertools.product(range(-scale - 1, scale + 2), repeat=2):
-                    pixel = (math.floor(middle_x) + i, math.floor(middle_y) + j)
-                    dx, dy = abs(pixel[0] + 0.5 - middle_x), abs(pixel[1] + 0.5 - middle_y)
-                    if turn % 2:  # A hexagon.
-                        outside = max(dx - slant, dy - (rise + slant - dx) / 2)
-                    else:  # A rectangle.
-                        outside = max(dx - scale / 2, dy - rise / 2 - scale / 4)
-                    if outside < slack:
-                        covered.add(pixel)
-    return {(x + i, y + j) for x, y in covered for i, j in [(0, 0), (1, 0), (-1, 0), (0, 1), (0, -1)]}
+                middle = (across + 0.5 - len(row) / 2, back + 0.5 - len(layer) / 2, z + 0.5)
+                x, y = (sum(n * edge[axis] for n, edge in zip(middle, edges)) for axis in (0, 1))
+                for line in range(math.floor(y) - reach_y, math.floor(y) + reach_y + 1):
+                    low, high, down = -reach_x - 1, reach_x + 1, line + 0.5 - y
+                    for u, v, half in strips:
+                        if v:
+                            ends = sorted([(down * u - half) / v, (down * u + half) / v])
+                            low, high = max(low, ends[0]), min(high, ends[1])
+                        elif abs(down * u) > half:
+                            low = math.inf
+                    if low <= high:
+                        columns = range(math.ceil(x + low - 0.5), math.floor(x + high - 0.5) + 1)
+                        covered.update((column, line) for column in columns)
+    return covered
+
+
+def project(layers, facing, scale, slack):
+    """Returns the pixels of the cubes with their outline, and those of the shadow on the ground."""
+    turn = FACINGS.index(facing)
+    cos, sin = round(math.cos(turn * math.pi / 4)), round(math.sin(turn * math.pi / 4))
+    slant = {1: 0.75, 2: 1.5, 5: 3.5}.get(scale, round(scale / math.sqrt(2)))
+    edge, fall = (slant, 7 / 9) if turn % 2 else (scale, 5 / 9)
+    ground = [(edge * cos, -edge * sin / 2), (-edge * sin, -edge * cos / 2)]
+    cubes = pixels_under(layers, [*ground, (0, -round(scale * math.cos(math.pi / 6)))], slack)
+    outlined = {(x + i, y + j) for x, y in cubes for i, j in [(0, 0), (1, 0), (-1, 0), (0, 1), (0, -1)]}
+    return outlined, pixels_under(layers, [*ground, (edge * fall, -edge * fall / 2)], slack)
 
 
 def check(models, scale, shadow):
@@ -104,13 +122,26 @@ def check(models, scale, shadow):
         columns, rows = zip(*cut)
         assert (min(columns), min(rows), max(columns), max(rows)) == (0, 0, width - 1, height - 1), view
 
-        shown = {(x - view["anchor_x"], y - view["anchor_y"]) for (x, y), c in cut.items() if c != shadow}
-        least, most = (silhouette(models[view["model"]], view["facing"], scale, s) for s in (-0.01, 0.01))
-        assert least <= shown <= most, view
+        shown = {(x - view["anchor_x"], y - view["anchor_y"]): c for (x, y), c in cut.items()}
+        (least, least_shadow), (most, most_shadow) = (
+            project(models[view["model"]], view["facing"], scale, slack) for slack in (-1e-6, 1e-6)
+        )
+        body = {pixel for pixel, color in shown.items() if color != shadow}
+        assert least <= body <= most, (scale, view)
+        if shadow:
+            assert least_shadow - body <= shown.keys() - body <= most_shadow, (scale, view)
     assert sheet.keys() <= place_of_pixel.keys()
 
 
 rng = random.Random(1)
-for scale, shadow in itertools.product(EDGES, [None, "#333333"]):
+for scale, shadow in itertools.product([1, 2, 4, 5, 6], [None, SHADOW]):
     models = {f"m{n}": random_model(rng) for n in range(12)}
     check({**models, "twin": models["m0"]}, scale, shadow)
+
+for scale in range(1, 33):
+    check({"hook": [["a.", "ab"], ["..", ".b"]]}, scale, SHADOW)
+
+# A shadow reaches far past a tall model, and a frame that's a little short shows only on a long one.
+for scale in [1, 2, 3, 5]:
+    sizes = [(1, 1, 70), (2, 3, 41), (61, 2, 1), (3, 60, 2), (20, 21, 22)]
+    check({f"box{n}": corners_model(*size) for n, size in enumerate(sizes)}, scale, SHADOW)
