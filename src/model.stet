@@ -29,6 +29,7 @@ pub type Model {
   pub readonly height: Size,
   cubes: List<Material?>,
 }
+  claim @cubes.size == @height * @depth * @width
 
 pub fn Model.new(
   width: Size,
@@ -36,24 +37,57 @@ pub fn Model.new(
   height: Size,
   cube_at: fn(Vector) -> Material?,
 ) -> Model {
-  var cubes = List<Material?>()
-  for z in 0..height {
-    for y in 0..depth {
-      for x in 0..width { cubes.push(cube_at(Vector { x, y, z })) }
+  claim result.width == width and result.depth == depth and result.height == height
+  claim every cell: Vector {
+    if result.encloses(cell) { result.cube(cell) == cube_at(cell) }
+  }
+
+  cubes = List.filled_by(height * depth * width, at => {
+    row = at / width
+    cube_at(Vector { x: at % width, y: row % depth, z: row / depth })
+  })
+
+  prove every cell: Vector {
+    if 0 <= cell.x < width and 0 <= cell.y < depth and 0 <= cell.z < height {
+      cubes[(cell.z * depth + cell.y) * width + cell.x] == cube_at(cell)
     }
+  } by {
+    splits(cell.z, cell.y, height, depth)
+    splits(cell.z * depth + cell.y, cell.x, height * depth, width)
   }
 
   Model { width, depth, height, cubes }
 }
 
+// A place in a grid gives back the row and the column that it was made from.
+proof fn splits(row: Int, column: Int, rows: Int, columns: Int) {
+  require 0 <= row < rows, 0 <= column < columns
+  claim 0 <= row * columns + column < rows * columns
+  claim (row * columns + column) / columns == row and (row * columns + column) % columns == column
+}
+
+pub spec fn Model.encloses(self, cell: Vector) -> Bool {
+  0 <= cell.x < @width and 0 <= cell.y < @depth and 0 <= cell.z < @height
+}
+
 // Everything outside the box is air.
 pub fn Model.cube(self, cell: Vector) -> Material? {
+  claim never panics
+  claim if result is not none { @encloses(cell) }
+
   is_inside = 0 <= cell.x < @width and 0 <= cell.y < @depth and 0 <= cell.z < @height
   if is_inside { @cubes[(cell.z * @depth + cell.y) * @width + cell.x] } else { none }
 }
 
 // Turns the model a quarter turn about its middle, so that its front faces right.
 pub fn Model.turned(self) -> Model {
+  claim result.width == @depth and result.depth == @width and result.height == @height
+  claim every cell: Vector {
+    if @encloses(cell) {
+      result.cube(Vector { x: @depth - 1 - cell.y, y: cell.x, z: cell.z }) == @cube(cell)
+    }
+  }
+
   Model(@depth, @width, @height, cell => @cube(Vector {
     ..cell,
     x: cell.y,
