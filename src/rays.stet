@@ -1,5 +1,7 @@
 // Steps a ray through a model, a cell at a time. It's all in whole numbers, so that rounding can't
 // roughen an edge or make two sides of a symmetric model differ.
+part proofs/rays
+
 import ./model { Model, Vector }
 import ./palette { Material }
 
@@ -39,6 +41,10 @@ fn Axis.is_past_model(self) -> Bool {
 
 // The time at which the ray comes within the model's extent on this axis, if it's heading for it.
 fn Axis.arrival(self) -> Int {
+  claim every track: Track {
+    if @follows(track) and @cell == track.start() { track.arrives(@size, result) }
+  }
+
   if @cell < 0 and @step > 0 { return @next_crossing + (-1 - @cell) * @period }
   if @cell >= @size and @step < 0 { return @next_crossing + (@cell - @size) * @period }
   0
@@ -46,6 +52,12 @@ fn Axis.arrival(self) -> Int {
 
 // Makes all the crossings before this time at once.
 fn Axis.skip_to(edit self, time: Int) {
+  claim every track: Track {
+    if (old self).follows(track) and (old self).cell == track.start() {
+      @follows(track) and @is_at(track, time)
+    }
+  }
+
   if @next_crossing >= time { return }
   crossings = (time - @next_crossing).ceil_div(@period)
   @cell += crossings * @step
@@ -54,6 +66,10 @@ fn Axis.skip_to(edit self, time: Int) {
 
 // Moves into the next cell, and returns the time at which that happens.
 fn Axis.cross(edit self) -> Int {
+  claim every track: Track {
+    if (old self).follows(track) and track.speed != 0 { @follows(track) }
+  }
+
   @cell += @step
   replace(edit @next_crossing, @next_crossing + @period)
 }
@@ -63,19 +79,44 @@ fn Axis.cross(edit self) -> Int {
 // A ray that passes exactly through an edge crosses one axis at a time, so it can't slip between
 // two cubes that share that edge.
 pub fn trace(model: Model, ray: Ray) -> Hit? {
+  // It never slips past a cube, and never finds one that isn't in its way.
+  claim (result is not none) == any cell: Vector { ray.strikes(model, cell) }
+
   Ray { origin, direction, units } = ray
   ticks = max(direction.x.abs(), 1) * max(direction.y.abs(), 1) * direction.z.abs()
   var x = Axis(origin.x, direction.x, model.width, units, ticks)
   var y = Axis(origin.y, direction.y, model.depth, units, ticks)
   var z = Axis(origin.z, direction.z, model.height, units, ticks)
+  proof paces_are_positive(ray)
+  prove x.follows(ray.along_x()) and y.follows(ray.along_y()) and z.follows(ray.along_z())
+  prove x.cell == ray.along_x().start()
+    and y.cell == ray.along_y().start()
+    and z.cell == ray.along_z().start()
 
   // There's only air until the ray has reached the model on all three axes.
   arrival = max(x.arrival(), max(y.arrival(), z.arrival()))
   x.skip_to(arrival)
   y.skip_to(arrival)
   z.skip_to(arrival)
+  prove x.follows(ray.along_x()) and y.follows(ray.along_y()) and z.follows(ray.along_z())
+  prove x.is_at(ray.along_x(), arrival)
+    and y.is_at(ray.along_y(), arrival)
+    and z.is_at(ray.along_z(), arrival)
+  prove every target: Vector {
+    if ray.strikes(model, target) { lies_ahead(ray, target, x.cell, y.cell, z.cell) }
+  } by {
+    skipped_only_air(ray, model, target, x, y, z, arrival)
+  }
 
   while not (x.is_past_model() or y.is_past_model() or z.is_past_model()) {
+    invariant x.follows(ray.along_x()) and y.follows(ray.along_y()) and z.follows(ray.along_z())
+    invariant x.size == model.width and y.size == model.depth and z.size == model.height
+    invariant ray.passes(Vector { x: x.cell, y: y.cell, z: z.cell })
+    invariant every target: Vector {
+      if ray.strikes(model, target) { lies_ahead(ray, target, x.cell, y.cell, z.cell) }
+    }
+
+    spec from = Vector { x: x.cell, y: y.cell, z: z.cell }
     (time, normal) = if z.next_crossing <= min(x.next_crossing, y.next_crossing) {
       (z.cross(), Vector { x: 0, y: 0, z: -z.step })
     } else if y.next_crossing <= x.next_crossing {
@@ -85,7 +126,18 @@ pub fn trace(model: Model, ray: Ray) -> Hit? {
     }
 
     cell = Vector { x: x.cell, y: y.cell, z: z.cell }
+    prove is_next(ray, from, cell)
+    proof step_stays_on_ray(ray, from, cell)
+    prove every target: Vector {
+      if ray.strikes(model, target) and target != cell {
+        lies_ahead(ray, target, cell.x, cell.y, cell.z)
+      }
+    } by {
+      step_skips_nothing(ray, from, cell, target)
+    }
+
     if model.cube(cell) is some(material) {
+      prove ray.strikes(model, cell)
       on_face = origin.plus(direction.times(time).over(ticks))
       return Hit { material, normal, point: nearest_inside(cell.plus(normal), on_face, units) }
     }
@@ -101,4 +153,59 @@ fn nearest_inside(cell: Vector, point: Vector, units: Int) -> Vector {
     y: point.y.clamp(corner.y + 1, corner.y + units - 1),
     z: point.z.clamp(corner.z + 1, corner.z + units - 1),
   }
+}
+
+// The rest says which cubes a ray meets by looking at one cube alone, with no stepping.
+
+pub spec fn Ray.strikes(self, model: Model, cell: Vector) -> Bool {
+  model.cube(cell) is not none and @passes(cell) and not @starts_in(cell)
+}
+
+pub spec fn Ray.starts_in(self, cell: Vector) -> Bool {
+  cell.x == @along_x().start() and cell.y == @along_y().start() and cell.z == @along_z().start()
+}
+
+// Each axis comes to the cell, and none has left it before another has entered.
+pub spec fn Ray.passes(self, cell: Vector) -> Bool {
+  (x, y, z) = (@along_x(), @along_y(), @along_z())
+  x.leads(x.start(), cell.x)
+    and y.leads(y.start(), cell.y)
+    and z.leads(z.start(), cell.z)
+    and coincide(z, cell.z, y, cell.y)
+    and coincide(z, cell.z, x, cell.x)
+    and coincide(y, cell.y, x, cell.x)
+}
+
+// There's a time when both axes are at their cells. If they cross together, the first goes first.
+spec fn coincide(first: Track, a: Int, second: Track, b: Int) -> Bool {
+  (a == first.start() or second.speed == 0 or first.enters(a) <= second.leaves(b))
+    and (b == second.start() or first.speed == 0 or second.enters(b) < first.leaves(a))
+}
+
+// A ray's course along one axis. It takes `pace` to go one unit, unless it stands still.
+spec data Track { origin: Int, speed: Int, units: Int, pace: Int }
+
+spec fn Ray.along_x(self) -> Track { @track(@origin.x, @direction.x) }
+spec fn Ray.along_y(self) -> Track { @track(@origin.y, @direction.y) }
+spec fn Ray.along_z(self) -> Track { @track(@origin.z, @direction.z) }
+
+spec fn Ray.track(self, origin: Int, speed: Int) -> Track {
+  ticks = max(@direction.x.abs(), 1) * max(@direction.y.abs(), 1) * @direction.z.abs()
+  Track { origin, speed, units: @units, pace: ticks / max(speed.abs(), 1) }
+}
+
+spec fn Track.start(self) -> Int {
+  if @units > 0 { @origin.floor_div(@units) } else { 0 }
+}
+
+spec fn Track.leads(self, from: Int, to: Int) -> Bool {
+  from == to or (from < to and @speed > 0) or (from > to and @speed < 0)
+}
+
+spec fn Track.enters(self, cell: Int) -> Int {
+  @pace * if @speed > 0 { cell * @units - @origin } else { @origin - (cell + 1) * @units }
+}
+
+spec fn Track.leaves(self, cell: Int) -> Int {
+  @pace * if @speed > 0 { (cell + 1) * @units - @origin } else { @origin - cell * @units }
 }

@@ -1,0 +1,119 @@
+// Why stepping finds a cube if the ray meets any: the cell that it has stepped to is always on the
+// ray, and every cube on the ray is still ahead of it.
+part of rays
+
+spec fn Axis.follows(self, track: Track) -> Bool {
+  track.pace > 0
+    and track.units > 0
+    and @step == track.speed.sign()
+    and track.leads(track.start(), @cell)
+    and if track.speed == 0 {
+      @next_crossing == Int.max_value()
+    } else {
+      @next_crossing == track.leaves(@cell) and @period == track.units * track.pace
+    }
+}
+
+// It has made the crossings that come before this time, and no others.
+spec fn Axis.is_at(self, track: Track, time: Int) -> Bool {
+  time <= @next_crossing and (@cell == track.start() or track.enters(@cell) < time)
+}
+
+spec fn lies_ahead(ray: Ray, target: Vector, x: Int, y: Int, z: Int) -> Bool {
+  ray.along_x().leads(x, target.x)
+    and ray.along_y().leads(y, target.y)
+    and ray.along_z().leads(z, target.z)
+    and (x != target.x or y != target.y or z != target.z)
+}
+
+// The axis that leaves its cell soonest takes a step, and z goes before y, and y before x.
+spec fn is_next(ray: Ray, from: Vector, to: Vector) -> Bool {
+  x = ray.along_x()
+  y = ray.along_y()
+  z = ray.along_z()
+  if (x.speed == 0 or z.leaves(from.z) <= x.leaves(from.x))
+      and (y.speed == 0 or z.leaves(from.z) <= y.leaves(from.y)) {
+    to.x == from.x and to.y == from.y and to.z == from.z + z.speed.sign()
+  } else if y.speed != 0 and (x.speed == 0 or y.leaves(from.y) <= x.leaves(from.x)) {
+    to.x == from.x and to.y == from.y + y.speed.sign() and to.z == from.z
+  } else {
+    to.x == from.x + x.speed.sign() and to.y == from.y and to.z == from.z
+  }
+}
+
+proof fn paces_are_positive(ray: Ray) {
+  claim ray.along_x().pace > 0
+  claim ray.along_y().pace > 0
+  claim ray.along_z().pace > 0
+}
+
+proof fn time_goes_on(track: Track, a: Int, b: Int) {
+  require track.pace > 0, track.units > 0
+  claim track.enters(a) < track.leaves(a) and track.enters(b) < track.leaves(b)
+  claim if a != b and track.leads(a, b) { track.leaves(a) <= track.enters(b) }
+  claim if a != b and track.leads(b, a) { track.leaves(b) <= track.enters(a) }
+  claim if track.speed != 0 and b == a + track.speed.sign() { track.leaves(a) == track.enters(b) }
+}
+
+proof fn step_stays_on_ray(ray: Ray, from: Vector, to: Vector) {
+  require ray.passes(from), is_next(ray, from, to)
+  claim ray.passes(to) and not ray.starts_in(to)
+
+  paces_are_positive(ray)
+  time_goes_on(ray.along_x(), from.x, to.x)
+  time_goes_on(ray.along_y(), from.y, to.y)
+  time_goes_on(ray.along_z(), from.z, to.z)
+}
+
+proof fn step_skips_nothing(ray: Ray, from: Vector, to: Vector, target: Vector) {
+  require ray.passes(from), is_next(ray, from, to)
+  require ray.passes(target), lies_ahead(ray, target, from.x, from.y, from.z)
+  claim target == to or lies_ahead(ray, target, to.x, to.y, to.z)
+
+  paces_are_positive(ray)
+  time_goes_on(ray.along_x(), from.x, target.x)
+  time_goes_on(ray.along_y(), from.y, target.y)
+  time_goes_on(ray.along_z(), from.z, target.z)
+}
+
+// Before this time, the axis isn't at any cell of the model.
+spec fn Track.arrives(self, size: Int, time: Int) -> Bool {
+  time == 0
+    or (not (0 <= @start() < size) and every cell in 0..size {
+      if @leads(@start(), cell) { time <= @enters(cell) }
+    })
+}
+
+proof fn skipped_only_air(
+  ray: Ray,
+  model: Model,
+  target: Vector,
+  x: Axis,
+  y: Axis,
+  z: Axis,
+  time: Int,
+) {
+  require ray.strikes(model, target)
+  require x.follows(ray.along_x()), x.is_at(ray.along_x(), time)
+  require y.follows(ray.along_y()), y.is_at(ray.along_y(), time)
+  require z.follows(ray.along_z()), z.is_at(ray.along_z(), time)
+  require ray.along_x().arrives(model.width, time)
+    or ray.along_y().arrives(model.depth, time)
+    or ray.along_z().arrives(model.height, time)
+  claim lies_ahead(ray, target, x.cell, y.cell, z.cell)
+
+  tx = ray.along_x()
+  ty = ray.along_y()
+  tz = ray.along_z()
+  time_goes_on(tx, x.cell, target.x)
+  time_goes_on(ty, y.cell, target.y)
+  time_goes_on(tz, z.cell, target.z)
+  starts_at_zero(tx, x.cell)
+  starts_at_zero(ty, y.cell)
+  starts_at_zero(tz, z.cell)
+}
+
+proof fn starts_at_zero(track: Track, cell: Int) {
+  require track.pace > 0, track.units > 0, track.leads(track.start(), cell)
+  claim cell == track.start() or track.enters(cell) >= 0
+}
