@@ -1,6 +1,7 @@
 // The camera looks down at about 30 degrees, with no perspective. A cube's edges are rounded to
 // suit the pixel grid, so that diagonal edges step two across for one up, as drawn ones do.
 import ./model { Model, Vector }
+import ./projection { Scene }
 import ./rays { Ray }
 
 // How many pixels wide a cube is, seen from the front.
@@ -10,7 +11,8 @@ pub type Scale = Int where 1 <= it <= 32
 pub type Angle = straight | diagonal
 
 pub type Camera {
-  angle: Angle,
+  pub readonly scale: Scale,
+  pub readonly angle: Angle,
   pub readonly units: Int,  // How many make a cube's edge. It puts every pixel on a whole number.
   pub readonly pivot: Vector,  // The ground point that a sprite's anchor marks.
   pub readonly sun: Vector,  // The direction that the light comes from.
@@ -19,14 +21,16 @@ pub type Camera {
   sight: Vector,  // The direction of every pixel's ray.
   corner: Vector,  // The model's back right top corner.
 }
+  claim (@units, @right, @up, @sight) == optics(@scale, @angle) and @sun == sun(@angle)
+  claim 2 * @pivot.x == @corner.x and 2 * @pivot.y == @corner.y and @pivot.z == 0
 
 // How many pixels tall a cube's side is. That's the scale times cos 30 degrees.
-fn rise(scale: Scale) -> Int { (scale * 866 + 500) / 1000 }
+pub fn rise(scale: Scale) -> Int { (scale * 866 + 500) / 1000 }
 
 // How far a cube's edge goes across a diagonal view, in quarter pixels. That's the scale over the
 // square root of 2, in whole pixels unless that would make a turning model swell or shrink by more
 // than 7%.
-table slant(scale: Scale) -> Int {
+pub table slant(scale: Scale) -> Int {
   1    => 3
   2    => 6
   5    => 14
@@ -39,13 +43,10 @@ table sun(angle: Angle) -> Vector {
   :diagonal => Vector { x: -7, y: 0, z: 9 }
 }
 
-pub fn Camera.new(model: Model, scale: Scale, angle: Angle) -> Camera {
-  claim 2 * result.pivot.x == model.width * result.units
-  claim 2 * result.pivot.y == model.depth * result.units
-  claim result.pivot.z == 0
-
+// A camera's units, right, up and sight.
+fn optics(scale: Scale, angle: Angle) -> (Int, Vector, Vector, Vector) {
   (tall, across) = (rise(scale), slant(scale))
-  (units, right, up, sight) = match angle {
+  match angle {
     :straight => (
       256 * scale,
       Vector { x: 8 * scale, y: 0, z: 0 },
@@ -59,10 +60,27 @@ pub fn Camera.new(model: Model, scale: Scale, angle: Angle) -> Camera {
       Vector { x: 4 * tall, y: 4 * tall, z: -across },
     )
   }
+}
 
+pub fn Camera.new(model: Model, scale: Scale, angle: Angle) -> Camera {
+  claim 2 * result.pivot.x == model.width * result.units
+  claim 2 * result.pivot.y == model.depth * result.units
+  claim result.is_aimed_at(model) and result.scale == scale and result.angle == angle
+
+  (units, right, up, sight) = optics(scale, angle)
   corner = Vector { x: model.width, y: model.depth, z: model.height }.times(units)
   pivot = Vector { x: corner.x / 2, y: corner.y / 2, z: 0 }
-  Camera { angle, units, pivot, sun: sun(angle), right, up, sight, corner }
+  Camera { scale, angle, units, pivot, sun: sun(angle), right, up, sight, corner }
+}
+
+pub spec fn Camera.is_aimed_at(self, model: Model) -> Bool {
+  @corner.x == model.width * @units
+    and @corner.y == model.depth * @units
+    and @corner.z == model.height * @units
+}
+
+pub spec fn Camera.scene(self, model: Model) -> Scene {
+  Scene { model, scale: @scale, facing: if @angle == :straight { :south } else { :south_east } }
 }
 
 // How far from the viewer a point is, over the ground, in `units` to a pixel up the screen.
@@ -80,6 +98,17 @@ pub fn Camera.pixel_of(self, point: Vector) -> (Int, Int) {
 
 // The point on the ground that's seen at the middle of a pixel.
 pub fn Camera.ground_at(self, x: Int, y: Int) -> Vector {
+  // From there to the sun are just the cubes whose shadows belong at this pixel.
+  claim every model: Model, cell: Vector {
+    if @is_aimed_at(model) and model.encloses(cell) {
+      Ray { origin: result, direction: @sun, units: @units }.passes(cell)
+        == @scene(model).block(cell).shades(x, y)
+    }
+  } by {
+    cases @angle
+    cases @scale
+  }
+
   (across, away) = (2 * x + 1, -(2 * y + 1))  // In half pixels.
   @pivot.plus(match @angle {
     :straight => Vector { x: across, y: 2 * away, z: 0 }.times(128)
@@ -89,6 +118,22 @@ pub fn Camera.ground_at(self, x: Int, y: Int) -> Vector {
 
 // The ray through the middle of a pixel. It starts above the model.
 pub fn Camera.ray(self, x: Int, y: Int) -> Ray {
+  // It meets just the cubes that belong at this pixel.
+  claim every model: Model, cell: Vector {
+    if @is_aimed_at(model) and model.encloses(cell) {
+      result.passes(cell) == @scene(model).block(cell).covers(x, y) and not result.starts_in(cell)
+    }
+  } by {
+    prove result.origin.z > @corner.z
+    product_grows(cell.z + 1, @units, model.height, @units)
+    prove result.origin.z > (cell.z + 1) * @units
+    rays.from_above(result, cell)
+    prove result.lines_up_with(cell) == @scene(model).block(cell).covers(x, y) by {
+      cases @angle
+      cases @scale
+    }
+  }
+
   steps_back = @corner.z / -@sight.z + 1
   Ray { origin: @ground_at(x, y).minus(@sight.times(steps_back)), direction: @sight, units: @units }
 }

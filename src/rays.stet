@@ -167,6 +167,7 @@ pub spec fn Ray.starts_in(self, cell: Vector) -> Bool {
 
 // Each axis comes to the cell, and none has left it before another has entered.
 pub spec fn Ray.passes(self, cell: Vector) -> Bool {
+  opaque
   (x, y, z) = (@along_x(), @along_y(), @along_z())
   x.leads(x.start(), cell.x)
     and y.leads(y.start(), cell.y)

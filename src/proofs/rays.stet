@@ -117,3 +117,64 @@ proof fn starts_at_zero(track: Track, cell: Int) {
   require track.pace > 0, track.units > 0, track.leads(track.start(), cell)
   claim cell == track.start() or track.enters(cell) >= 0
 }
+
+// The whole line of a ray that goes down, back and not to the left runs through the cell.
+pub spec fn Ray.lines_up_with(self, cell: Vector) -> Bool {
+  (x, y, z) =
+    (cell.x * @units - @origin.x, cell.y * @units - @origin.y, @origin.z - (cell.z + 1) * @units)
+  (right, back, down) = (@direction.x, @direction.y, -@direction.z)
+  z * back <= (y + @units) * down
+    and y * down < (z + @units) * back
+    and if right == 0 {
+      x <= 0 < x + @units
+    } else {
+      z * right <= (x + @units) * down
+        and x * down < (z + @units) * right
+        and y * right <= (x + @units) * back
+        and x * back < (y + @units) * right
+    }
+}
+
+// It doesn't matter how far above a cell such a ray starts.
+pub proof fn from_above(ray: Ray, cell: Vector) {
+  require ray.direction.x >= 0, ray.direction.y > 0, ray.direction.z < 0
+  require ray.origin.z > (cell.z + 1) * ray.units
+  claim ray.passes(cell) == ray.lines_up_with(cell) and not ray.starts_in(cell)
+
+  (x, y, z) = (ray.along_x(), ray.along_y(), ray.along_z())
+  (right, back, down) = (max(ray.direction.x, 1), ray.direction.y, -ray.direction.z)
+  prove x.pace == back * down and y.pace == right * down and z.pace == right * back
+  prove z.enters(cell.z) > 0 and cell.z < z.start()
+  prove ray.passes(cell)
+    == (z.enters(cell.z) <= y.leaves(cell.y)
+      and y.enters(cell.y) < z.leaves(cell.z)
+      and if x.speed == 0 {
+        cell.x == x.start()
+      } else {
+        z.enters(cell.z) <= x.leaves(cell.x)
+          and x.enters(cell.x) < z.leaves(cell.z)
+          and y.enters(cell.y) <= x.leaves(cell.x)
+          and x.enters(cell.x) < y.leaves(cell.y)
+      })
+
+  same_order(z, cell.z, y, cell.y, right)
+  if x.speed > 0 {
+    same_order(z, cell.z, x, cell.x, back)
+    same_order(y, cell.y, x, cell.x, down)
+  }
+}
+
+// How far an axis has to go to enter a cell.
+spec fn Track.gap(self, cell: Int) -> Int {
+  if @speed > 0 { cell * @units - @origin } else { @origin - (cell + 1) * @units }
+}
+
+// Two axes' times can be compared without the third one's speed, which is a factor of both.
+proof fn same_order(first: Track, a: Int, second: Track, b: Int, factor: Int) {
+  require factor > 0
+  require first.pace == factor * second.speed.abs(), second.pace == factor * first.speed.abs()
+  claim (first.enters(a) <= second.leaves(b))
+    == (first.gap(a) * second.speed.abs() <= (second.gap(b) + second.units) * first.speed.abs())
+  claim (second.enters(b) < first.leaves(a))
+    == (second.gap(b) * first.speed.abs() < (first.gap(a) + first.units) * second.speed.abs())
+}
