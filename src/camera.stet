@@ -1,5 +1,7 @@
 // The camera looks down at about 30 degrees, with no perspective. A cube's edges are rounded to
 // suit the pixel grid, so that diagonal edges step two across for one up, as drawn ones do.
+part proofs/camera
+
 import ./model { Model, Vector }
 import ./projection { Scene }
 import ./rays { Ray }
@@ -141,25 +143,64 @@ pub fn Camera.ray(self, x: Int, y: Int) -> Ray {
 // A rectangle of pixels, counted from the anchor.
 pub data Frame { left: Int, top: Int, width: Size, height: Size }
 
+// The frame holds this pixel and those around it.
+pub spec fn Frame.surrounds(self, x: Int, y: Int) -> Bool {
+  @left < x < @left + @width - 1 and @top < y < @top + @height - 1
+}
+
 // The pixels that the model's box and its shadow cover, and one more all around for the outline.
 pub fn Camera.frame(self) -> Frame {
-  var left = 0, right = 0, top = 0, bottom = 0
-  shadow_reach = Vector { ..@sun, z: 0 }.times(-@corner.z).over(@sun.z)
-  for x in [0, @corner.x] {
-    for y in [0, @corner.y] {
-      for offset in [
-        Vector { x: 0, y: 0, z: 0 },
-        Vector { x: 0, y: 0, z: @corner.z },
-        shadow_reach,
-      ] {
-        (column, row) = @pixel_of(Vector { x, y, z: 0 }.plus(offset))
-        left = min(left, column)
-        right = max(right, column)
-        top = min(top, row)
-        bottom = max(bottom, row)
-      }
+  claim every model: Model, cell: Vector, x: Int, y: Int {
+    if @is_aimed_at(model)
+        and model.encloses(cell)
+        and (@scene(model).block(cell).covers(x, y) or @scene(model).block(cell).shades(x, y)) {
+      result.surrounds(x, y)
     }
+  } by {
+    spanning_surrounds(result, self, model, cell, x, y)
   }
 
-  Frame { left: left - 1, top: top - 1, width: right - left + 3, height: bottom - top + 3 }
+  shadow_reach = Vector { ..@sun, z: 0 }.times(-@corner.z).over(@sun.z)
+  base = @base_moved_by(Vector { x: 0, y: 0, z: 0 })
+  lid = @base_moved_by(Vector { x: 0, y: 0, z: @corner.z })
+  shadow = @base_moved_by(shadow_reach)
+  Bounds { left, top, right, bottom } = base.joined(lid).joined(shadow)
+  frame = Frame { left: left - 1, top: top - 1, width: right - left + 3, height: bottom - top + 3 }
+  prove every model: Model {
+    if @is_aimed_at(model) { frame.spans(@reach(model)) }
+  } by {
+    bounds_span_reach(self, model, shadow_reach, base, lid, shadow)
+  }
+
+  frame
+}
+
+// The outermost columns and rows of some pixels.
+type Bounds { left: Int, top: Int, right: Int, bottom: Int }
+
+fn Bounds.joined(self, other: Bounds) -> Bounds {
+  Bounds {
+    left: min(@left, other.left),
+    top: min(@top, other.top),
+    right: max(@right, other.right),
+    bottom: max(@bottom, other.bottom),
+  }
+}
+
+// From either angle, the base's back left corner is leftmost and its front right one is rightmost.
+// The back right one is highest, and the front left one is lowest.
+fn Camera.base_moved_by(self, offset: Vector) -> Bounds {
+  claim every layers: Int {
+    if offset.z == layers * @units { @bounds_base(offset, layers, result) }
+  } by {
+    cases @angle
+    cases @scale
+  }
+
+  Bounds {
+    left: @pixel_of(offset.plus(Vector { x: 0, y: @corner.y, z: 0 })).0,
+    top: @pixel_of(offset.plus(Vector { ..@corner, z: 0 })).1,
+    right: @pixel_of(offset.plus(Vector { x: @corner.x, y: 0, z: 0 })).0,
+    bottom: @pixel_of(offset).1,
+  }
 }

@@ -1,0 +1,100 @@
+// Why the frame is large enough: every cube and its shadow are within reach of the ground point,
+// and the frame spans that reach.
+part of camera
+
+// How far a model's box and its shadow go from the anchor, in ninths of the units of a Block.
+spec data Reach { left: Int, right: Int, lid: Int, shadow: Int, down: Int }
+
+spec fn Camera.reach(self, model: Model) -> Reach {
+  block = @scene(model).block(Vector { x: 0, y: 0, z: 0 })
+  (width, depth) = (9 * block.edge * model.width, 9 * block.edge * model.depth)
+  (across, back) = if block.is_diagonal { (width + depth, width + depth) } else { (width, depth) }
+  shadow = 2 * block.edge * model.height * if block.is_diagonal { 7 } else { 5 }
+  lid = 36 * block.rise * model.height
+  Reach { left: across, right: across + shadow, lid: back + lid, shadow: back + shadow, down: back }
+}
+
+spec fn Reach.has(self, x: Int, y: Int) -> Bool {
+  -@left <= 9 * (16 * x + 8) <= @right and -max(@lid, @shadow) <= 18 * (16 * y + 8) <= @down
+}
+
+// The middles of the frame's outermost pixels are out of reach.
+spec fn Frame.spans(self, reach: Reach) -> Bool {
+  9 * (16 * @left + 8) < -reach.left
+    and 9 * (16 * (@left + @width - 1) + 8) > reach.right
+    and 18 * (16 * @top + 8) < -max(reach.lid, reach.shadow)
+    and 18 * (16 * (@top + @height - 1) + 8) > reach.down
+}
+
+proof fn stays_in_reach(camera: Camera, model: Model, cell: Vector, x: Int, y: Int) {
+  require model.encloses(cell)
+  claim if camera.scene(model).block(cell).covers(x, y) { camera.reach(model).has(x, y) } by {
+    cases camera.angle
+    cases camera.scale
+  }
+
+  claim if camera.scene(model).block(cell).shades(x, y) { camera.reach(model).has(x, y) } by {
+    cases camera.angle
+    cases camera.scale
+  }
+}
+
+proof fn spanning_surrounds(
+  frame: Frame,
+  camera: Camera,
+  model: Model,
+  cell: Vector,
+  x: Int,
+  y: Int,
+) {
+  require frame.spans(camera.reach(model)), model.encloses(cell)
+  require camera.scene(model).block(cell).covers(x, y)
+    or camera.scene(model).block(cell).shades(x, y)
+  claim frame.surrounds(x, y)
+
+  stays_in_reach(camera, model, cell, x, y)
+}
+
+// Each side of the reach is met by one of these. The shadow's bounds were rounded by under a unit.
+spec fn Reach.is_spanned_by(self, base: Bounds, lid: Bounds, shadow: Bounds) -> Bool {
+  144 * base.left <= -@left
+    and 288 * (base.bottom + 1) > @down
+    and 288 * lid.top <= -@lid
+    and 288 * shadow.top - 144 < -@shadow
+    and 144 * (shadow.right + 1) + 72 > @right
+}
+
+// What base_moved_by works out, with the scale canceled.
+spec fn Camera.bounds_base(self, offset: Vector, layers: Int, bounds: Bounds) -> Bool {
+  opaque
+  (x, y, lift) = (offset.x, offset.y, layers * rise(@scale))
+  (across, back, sideways, away, pixel) = match @angle {
+    :straight => (@pivot.x, @pivot.y, x, y, 256)
+    :diagonal => (@pivot.x + @pivot.y, @pivot.x + @pivot.y, x - y, x + y, 1024)
+  }
+
+  bounds.left == (sideways - across).floor_div(pixel)
+    and bounds.right == (sideways + across).floor_div(pixel)
+    and bounds.top == (-away - back).floor_div(2 * pixel) - lift
+    and bounds.bottom == (back - away).floor_div(2 * pixel) - lift
+}
+
+proof fn bounds_span_reach(
+  camera: Camera,
+  model: Model,
+  fall: Vector,
+  base: Bounds,
+  lid: Bounds,
+  shadow: Bounds,
+) {
+  require camera.is_aimed_at(model)
+  require fall.x == (-camera.sun.x * camera.corner.z).floor_div(9),
+    fall.y == (-camera.sun.y * camera.corner.z).floor_div(9)
+  require camera.bounds_base(Vector { x: 0, y: 0, z: 0 }, 0, base)
+  require camera.bounds_base(Vector { x: 0, y: 0, z: camera.corner.z }, model.height, lid)
+  require camera.bounds_base(fall, 0, shadow)
+  claim camera.reach(model).is_spanned_by(base, lid, shadow) by {
+    cases camera.angle
+    cases camera.scale
+  }
+}
