@@ -47,14 +47,28 @@ pub fn build(catalog: Catalog, scale: Scale) -> Atlas {
 
   claim sheet.is_clear_around(result.sheet, result.entries.map(entry => entry.place))
 
+  arrange(draw_all(catalog, scale))
+}
+
+fn draw_all(catalog: Catalog, scale: Scale) -> List<View> {
+  claim result.size == 8 * catalog.models.size
+  claim every at, drawn in result {
+    drawn.model == catalog.models.keys()[at / 8] and drawn.facing == Facing.all[at % 8]
+  }
+
+  claim every drawn in result {
+    catalog.palette.covers(drawn.sprite.picture)
+      and catalog.models.has(drawn.model)
+      and drawn.sprite
+        == view.draw(catalog.models[drawn.model], catalog.palette, scale, drawn.facing)
+  }
+
   names = catalog.models.keys()
   wanted = List.filled_by(8 * names.size, at => (names[at / 8], Facing.all[at % 8]))
-  views = parallel.map(wanted, ((name, facing)) => {
+  parallel.map(wanted, ((name, facing)) => {
     sprite = view.draw(catalog.models[name], catalog.palette, scale, facing)
     View { model: name, facing, sprite }
   })
-
-  arrange(views)
 }
 
 // A game that follows this entry gets the view's own pixels and anchor.

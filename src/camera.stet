@@ -3,7 +3,7 @@
 part proofs/camera
 
 import ./model { Model, Vector }
-import ./projection { Scene }
+import ./projection { Pixel, Scene }
 import ./rays { Ray }
 
 // How many pixels wide a cube is, seen from the front.
@@ -103,12 +103,19 @@ pub fn Camera.ground_at(self, x: Int, y: Int) -> Vector {
   // From there to the sun are just the cubes whose shadows belong at this pixel.
   claim every model: Model, cell: Vector {
     if @is_aimed_at(model) and model.encloses(cell) {
-      Ray { origin: result, direction: @sun, units: @units }.passes(cell)
-        == @scene(model).block(cell).shades(x, y)
+      @sunward(result).passes(cell) == @scene(model).block(cell).shades(x, y)
     }
   } by {
-    cases @angle
-    cases @scale
+    finds_shadow(self, model, cell, x, y, result)
+  }
+
+  // A point that's under a cube has that cube in the pixel above it.
+  claim every model: Model, cell: Vector {
+    if @is_aimed_at(model) and @sunward(result).starts_in(cell) {
+      @scene(model).block(cell).covers(x, y - 1)
+    }
+  } by {
+    is_under_cube(self, model, cell, x, y, result)
   }
 
   (across, away) = (2 * x + 1, -(2 * y + 1))  // In half pixels.
@@ -116,6 +123,11 @@ pub fn Camera.ground_at(self, x: Int, y: Int) -> Vector {
     :straight => Vector { x: across, y: 2 * away, z: 0 }.times(128)
     :diagonal => Vector { x: 2 * away + across, y: 2 * away - across, z: 0 }.times(256)
   })
+}
+
+// The ray from a point to the sun.
+pub fn Camera.sunward(self, point: Vector) -> Ray {
+  Ray { origin: point, direction: @sun, units: @units }
 }
 
 // The ray through the middle of a pixel. It starts above the model.
@@ -150,14 +162,13 @@ pub spec fn Frame.surrounds(self, x: Int, y: Int) -> Bool {
 
 // The pixels that the model's box and its shadow cover, and one more all around for the outline.
 pub fn Camera.frame(self) -> Frame {
-  claim every model: Model, cell: Vector, x: Int, y: Int {
+  claim every model: Model, pixel: Pixel {
     if @is_aimed_at(model)
-        and model.encloses(cell)
-        and (@scene(model).block(cell).covers(x, y) or @scene(model).block(cell).shades(x, y)) {
-      result.surrounds(x, y)
+        and (@scene(model).covers(pixel.x, pixel.y) or @scene(model).shades(pixel.x, pixel.y)) {
+      result.surrounds(pixel.x, pixel.y)
     }
   } by {
-    spanning_surrounds(result, self, model, cell, x, y)
+    spanning_surrounds(result, self, model, pixel.x, pixel.y)
   }
 
   shadow_reach = Vector { ..@sun, z: 0 }.times(-@corner.z).over(@sun.z)

@@ -2,7 +2,7 @@
 // viewer's left, and stays there as a model turns.
 import ./camera { Camera }
 import ./model { Model, Vector }
-import ./rays { Hit, Ray }
+import ./rays { Hit }
 
 // The camera sees tops, faces to the front or the left, and in a diagonal view faces to the right.
 table Face | steps_down: Size {
@@ -35,5 +35,5 @@ fn is_in_crevice(model: Model, camera: Camera, hit: Hit) -> Bool {
 }
 
 pub fn is_in_shadow(model: Model, camera: Camera, point: Vector) -> Bool {
-  rays.trace(model, Ray { origin: point, direction: camera.sun, units: camera.units }) is not none
+  rays.trace(model, camera.sunward(point)) is not none
 }

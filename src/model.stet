@@ -81,16 +81,22 @@ pub fn Model.cube(self, cell: Vector) -> Material? {
 
 // Turns the model a quarter turn about its middle, so that its front faces right.
 pub fn Model.turned(self) -> Model {
-  claim result.width == @depth and result.depth == @width and result.height == @height
-  claim every cell: Vector {
-    if @encloses(cell) {
-      result.cube(Vector { x: @depth - 1 - cell.y, y: cell.x, z: cell.z }) == @cube(cell)
-    }
-  }
+  claim result.is_turn_of(self)
 
   Model(@depth, @width, @height, cell => @cube(Vector {
     ..cell,
     x: cell.y,
     y: @depth - 1 - cell.x,
   }))
+}
+
+pub spec fn Model.is_turn_of(self, before: Model) -> Bool {
+  @width == before.depth
+    and @depth == before.width
+    and @height == before.height
+    and every cell: Vector {
+      if before.encloses(cell) {
+        @cube(Vector { x: before.depth - 1 - cell.y, y: cell.x, z: cell.z }) == before.cube(cell)
+      }
+    }
 }

@@ -6,9 +6,13 @@ import ./camera { Scale, rise, slant }
 import ./model { Model, Vector }
 import ./view { Facing }
 
+// Unlike an Int in an `every`, these have no limit.
+pub spec data Pixel { x: Int, y: Int }
+
 pub spec data Scene { model: Model, scale: Scale, facing: Facing }
 
 pub spec fn Scene.covers(self, x: Int, y: Int) -> Bool {
+  opaque
   any cell: Vector { @model.cube(cell) is not none and @block(cell).covers(x, y) }
 }
 
@@ -19,6 +23,7 @@ pub spec fn Scene.touches(self, x: Int, y: Int) -> Bool {
 
 // The ground at this pixel is in the shadow of a cube.
 pub spec fn Scene.shades(self, x: Int, y: Int) -> Bool {
+  opaque
   any cell: Vector { @model.cube(cell) is not none and @block(cell).shades(x, y) }
 }
 

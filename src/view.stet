@@ -1,9 +1,12 @@
 // Draws a model from one of eight directions.
-import ./camera { Angle, Camera, Scale }
+part proofs/view
+
+import ./camera { Angle, Camera, Frame, Scale }
 import ./lighting
-import ./model { Model }
+import ./model { Model, Vector }
 import ./palette { Material, Palette }
 import ./picture { Color, Picture, Sprite }
+import ./projection { Pixel, Scene }
 import ./rays
 
 // The way that the model's front faces, where south is toward the viewer. Turning the model, and
@@ -26,20 +29,73 @@ type Surface { material: Material, steps_down: Size, depth: Int }
 // The palette has to have a ramp for each of the model's materials.
 pub fn draw(model: Model, palette: Palette, scale: Scale, facing: Facing) -> Sprite {
   claim palette.covers(result.picture)
+  claim portrays(result, Scene { model, scale, facing }, palette)
+
+  turned = turn(model, facing)
+  camera = Camera(turned, scale, facing.angle)
+  sprite = photograph(turned, camera, palette)
+  proof portrays_both(sprite, camera.scene(turned), Scene { model, scale, facing }, palette)
+  sprite.trimmed()
+}
+
+// With its anchor on the ground point, the sprite shows each cube, its outline and its shadow where
+// they belong, however far they reach. It shows nothing else.
+pub spec fn portrays(sprite: Sprite, scene: Scene, palette: Palette) -> Bool {
+  opaque
+  every x: Int, y: Int { belongs(sprite.shows(x, y), scene, palette, x, y) }
+}
+
+spec fn belongs(pixel: Color?, scene: Scene, palette: Palette, x: Int, y: Int) -> Bool {
+  if scene.touches(x, y) {
+    pixel is not none
+  } else {
+    pixel == if scene.shades(x, y) { palette.ground_shadow } else { none }
+  }
+}
+
+fn turn(model: Model, facing: Facing) -> Model {
+  claim is_turned(result, model, facing.quarter_turns)
 
   var turned = model
-  for _ in 0..facing.quarter_turns { turned = turned.turned() }
-  camera = Camera(turned, scale, facing.angle)
+  for turns in 0..facing.quarter_turns {
+    invariant is_turned(turned, model, turns)
+
+    spec before = turned
+    turned = turned.turned()
+    proof turns_add_up(turned, before, model, turns)
+  }
+
+  turned
+}
+
+// The whole frame, before it's trimmed.
+fn photograph(model: Model, camera: Camera, palette: Palette) -> Sprite {
+  proved require camera.is_aimed_at(model)
+  claim palette.covers(result.picture)
+  claim portrays(result, camera.scene(model), palette)
+
   frame = camera.frame()
   samples = List.filled_by(frame.height, y => {
-    List.filled_by(frame.width, x => sample(turned, camera, frame.left + x, frame.top + y))
+    List.filled_by(frame.width, x => sample(model, camera, frame.left + x, frame.top + y))
   })
 
   picture = paint(samples, frame.width, camera.depth_jump(), palette)
-  Sprite { picture, anchor_x: -frame.left, anchor_y: -frame.top }.trimmed()
+  sprite = Sprite { picture, anchor_x: -frame.left, anchor_y: -frame.top }
+  prove holds_all(frame, camera.scene(model))
+  prove are_sampled(samples, camera.scene(model), frame)
+  prove every x: Int, y: Int {
+    belongs(sprite.shows(x, y), camera.scene(model), palette, x, y)
+  } by {
+    painted_right(camera.scene(model), frame, samples, palette, sprite, x, y)
+  }
+
+  sprite
 }
 
 fn sample(model: Model, camera: Camera, x: Int, y: Int) -> Sample {
+  proved require camera.is_aimed_at(model)
+  claim result.suits(camera.scene(model), x, y)
+
   hit = rays.trace(model, camera.ray(x, y)) else {
     is_shadowed = lighting.is_in_shadow(model, camera, camera.ground_at(x, y))
     return if is_shadowed { :shadowed_ground } else { :open_ground }
@@ -54,6 +110,7 @@ fn sample(model: Model, camera: Camera, x: Int, y: Int) -> Sample {
 
 fn paint(samples: [List<Sample>], width: Size, depth_jump: Int, palette: Palette) -> Picture {
   claim palette.covers(result)
+  claim is_painted(result, samples, width, palette)
 
   rows = List.filled_by(samples.size, y => {
     List.filled_by(
@@ -68,6 +125,8 @@ fn paint(samples: [List<Sample>], width: Size, depth_jump: Int, palette: Palette
 // The material whose outline covers this pixel: that of its nearest neighbor, if that's well in
 // front of it. Drawing outlines on the far side of a jump keeps thin posts from being eaten away.
 fn outliner(samples: [List<Sample>], x: Int, y: Int, depth_jump: Int) -> Material? {
+  claim if not is_surface(samples, x, y) { (result is not none) == borders_surface(samples, x, y) }
+
   var nearest: Surface? = none
   for (column, row) in [(x, y + 1), (x - 1, y), (x + 1, y), (x, y - 1)] {
     if samples.get(row)?.get(column) is some(:surface(neighbor)) {

@@ -39,20 +39,20 @@ proof fn stays_in_reach(camera: Camera, model: Model, cell: Vector, x: Int, y: I
   }
 }
 
-proof fn spanning_surrounds(
-  frame: Frame,
-  camera: Camera,
-  model: Model,
-  cell: Vector,
-  x: Int,
-  y: Int,
-) {
-  require frame.spans(camera.reach(model)), model.encloses(cell)
-  require camera.scene(model).block(cell).covers(x, y)
-    or camera.scene(model).block(cell).shades(x, y)
+proof fn spanning_surrounds(frame: Frame, camera: Camera, model: Model, x: Int, y: Int) {
+  require frame.spans(camera.reach(model))
+  require camera.scene(model).covers(x, y) or camera.scene(model).shades(x, y)
   claim frame.surrounds(x, y)
 
-  stays_in_reach(camera, model, cell, x, y)
+  scene = camera.scene(model)
+  prove every cell: Vector {
+    if model.cube(cell) is not none
+        and (scene.block(cell).covers(x, y) or scene.block(cell).shades(x, y)) {
+      camera.reach(model).has(x, y)
+    }
+  } by {
+    stays_in_reach(camera, model, cell, x, y)
+  }
 }
 
 // Each side of the reach is met by one of these. The shadow's bounds were rounded by under a unit.
@@ -94,6 +94,49 @@ proof fn bounds_span_reach(
   require camera.bounds_base(Vector { x: 0, y: 0, z: camera.corner.z }, model.height, lid)
   require camera.bounds_base(fall, 0, shadow)
   claim camera.reach(model).is_spanned_by(base, lid, shadow) by {
+    cases camera.angle
+    cases camera.scale
+  }
+}
+
+spec fn Camera.sees_ground(self, x: Int, y: Int, point: Vector) -> Bool {
+  (across, away) = (2 * x + 1, -(2 * y + 1))
+  point.z == 0 and match @angle {
+    :straight => point.x == @pivot.x + 128 * across and point.y == @pivot.y + 256 * away
+    :diagonal => point.x == @pivot.x + 256 * (2 * away + across)
+      and point.y == @pivot.y + 256 * (2 * away - across)
+  }
+}
+
+proof fn finds_shadow(camera: Camera, model: Model, cell: Vector, x: Int, y: Int, point: Vector) {
+  require camera.is_aimed_at(model), model.encloses(cell), camera.sees_ground(x, y, point)
+  claim camera.sunward(point).passes(cell) == camera.scene(model).block(cell).shades(x, y)
+
+  rays.from_ground(camera.sunward(point), cell)
+  shadow_lines_up(camera, model, cell, x, y, point)
+}
+
+proof fn shadow_lines_up(
+  camera: Camera,
+  model: Model,
+  cell: Vector,
+  x: Int,
+  y: Int,
+  point: Vector,
+) {
+  require camera.is_aimed_at(model), camera.sees_ground(x, y, point)
+  claim camera.sunward(point).rises_through(cell)
+      == camera.scene(model).block(cell).shades(x, y) by {
+    cases camera.angle
+    cases camera.scale
+  }
+}
+
+proof fn is_under_cube(camera: Camera, model: Model, cell: Vector, x: Int, y: Int, point: Vector) {
+  require camera.is_aimed_at(model),
+    camera.sees_ground(x, y, point),
+    camera.sunward(point).starts_in(cell)
+  claim camera.scene(model).block(cell).covers(x, y - 1) by {
     cases camera.angle
     cases camera.scale
   }

@@ -178,3 +178,46 @@ proof fn same_order(first: Track, a: Int, second: Track, b: Int, factor: Int) {
   claim (second.enters(b) < first.leaves(a))
     == (second.gap(b) * first.speed.abs() < (first.gap(a) + first.units) * second.speed.abs())
 }
+
+// The whole line of a ray that goes up, left and not to the back runs through the cell.
+pub spec fn Ray.rises_through(self, cell: Vector) -> Bool {
+  (x, y, z) =
+    (@origin.x - (cell.x + 1) * @units, @origin.y - (cell.y + 1) * @units, cell.z * @units)
+  (left, front, up) = (-@direction.x, -@direction.y, @direction.z)
+  z * left <= (x + @units) * up
+    and x * up < (z + @units) * left
+    and if front == 0 {
+      y < 0 <= y + @units
+    } else {
+      z * front <= (y + @units) * up
+        and y * up < (z + @units) * front
+        and y * left <= (x + @units) * front
+        and x * front < (y + @units) * left
+    }
+}
+
+// No cell that's above the ground lies behind such a ray, if it starts on the ground.
+pub proof fn from_ground(ray: Ray, cell: Vector) {
+  require ray.direction.x < 0, ray.direction.y <= 0, ray.direction.z > 0
+  require ray.origin.z == 0, cell.z >= 0
+  claim ray.passes(cell) == ray.rises_through(cell)
+
+  (x, y, z) = (ray.along_x(), ray.along_y(), ray.along_z())
+  (left, front, up) = (-ray.direction.x, max(-ray.direction.y, 1), ray.direction.z)
+  prove x.pace == front * up and y.pace == left * up and z.pace == left * front
+  prove z.start() == 0 and z.enters(cell.z) >= 0 and z.leaves(cell.z) > 0
+  prove if cell.z == 0 { z.enters(cell.z) == 0 }
+  falls_from_start(x, cell.x)
+  same_order(z, cell.z, x, cell.x, front)
+  if y.speed < 0 {
+    falls_from_start(y, cell.y)
+    same_order(z, cell.z, y, cell.y, left)
+    same_order(y, cell.y, x, cell.x, up)
+  }
+}
+
+proof fn falls_from_start(track: Track, cell: Int) {
+  require track.pace > 0, track.units > 0, track.speed < 0
+  claim track.leads(track.start(), cell) == (track.leaves(cell) >= 0)
+  claim if cell == track.start() { track.enters(cell) < 0 }
+}

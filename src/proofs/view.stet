@@ -1,0 +1,187 @@
+// Why a view is whole: turning the model is the same as facing it another way, each pixel in the
+// frame is sampled and painted as the scene says, and the scene has nothing outside the frame.
+part of view
+
+// Where a cell of the model is after it has turned.
+spec fn moved(cell: Vector, model: Model, turns: Int) -> Vector {
+  if not model.encloses(cell) { return cell }
+  (x, y) = (model.width - 1 - cell.x, model.depth - 1 - cell.y)
+  match turns {
+    0 => cell
+    1 => Vector { ..cell, x: y, y: cell.x }
+    2 => Vector { ..cell, x, y }
+    else => Vector { ..cell, x: cell.y, y: x }
+  }
+}
+
+spec fn is_turned(turned: Model, model: Model, turns: Int) -> Bool {
+  (turned.width, turned.depth)
+      == (if turns % 2 == 0 { (model.width, model.depth) } else { (model.depth, model.width) })
+    and turned.height == model.height
+    and every cell: Vector {
+      if model.encloses(cell) { turned.cube(moved(cell, model, turns)) == model.cube(cell) }
+    }
+}
+
+proof fn turns_add_up(after: Model, before: Model, model: Model, turns: Int) {
+  require 0 <= turns < 3, is_turned(before, model, turns), after.is_turn_of(before)
+  claim is_turned(after, model, turns + 1)
+
+  prove every cell: Vector {
+    if model.encloses(cell) {
+      after.cube(moved(cell, model, turns + 1)) == model.cube(cell)
+    }
+  } by {
+    prove before.encloses(moved(cell, model, turns))
+    prove before.cube(moved(cell, model, turns)) == model.cube(cell)
+    cases turns
+  }
+}
+
+// The camera's scene is the wanted one with its model turned.
+spec fn stands_for(seen: Scene, wanted: Scene) -> Bool {
+  is_turned(seen.model, wanted.model, wanted.facing.quarter_turns)
+    and seen.scale == wanted.scale
+    and seen.facing
+      == if wanted.facing.angle == :straight { Facing.south } else { Facing.south_east }
+}
+
+proof fn same_block(seen: Scene, wanted: Scene, cell: Vector) {
+  require stands_for(seen, wanted), wanted.model.encloses(cell)
+  claim seen.block(moved(cell, wanted.model, wanted.facing.quarter_turns))
+      == wanted.block(cell) by {
+    cases wanted.facing
+  }
+}
+
+proof fn same_pixel(seen: Scene, wanted: Scene, x: Int, y: Int) {
+  require stands_for(seen, wanted)
+  claim seen.covers(x, y) == wanted.covers(x, y) and seen.shades(x, y) == wanted.shades(x, y)
+
+  turns = wanted.facing.quarter_turns
+  prove every cell: Vector {
+    if wanted.model.cube(cell) is not none {
+      (not wanted.block(cell).covers(x, y) or seen.covers(x, y))
+        and (not wanted.block(cell).shades(x, y) or seen.shades(x, y))
+    }
+  } by {
+    same_block(seen, wanted, cell)
+    prove seen.model.cube(moved(cell, wanted.model, turns)) is not none
+  }
+
+  prove every cell: Vector {
+    if seen.model.cube(cell) is not none {
+      (not seen.block(cell).covers(x, y) or wanted.covers(x, y))
+        and (not seen.block(cell).shades(x, y) or wanted.shades(x, y))
+    }
+  } by {
+    spec source = moved(cell, seen.model, (4 - turns) % 4)
+    prove wanted.model.encloses(source) and moved(source, wanted.model, turns) == cell by {
+      cases wanted.facing
+    }
+
+    same_block(seen, wanted, source)
+    prove wanted.model.cube(source) is not none
+  }
+}
+
+proof fn turning_is_facing(seen: Scene, wanted: Scene, x: Int, y: Int) {
+  require stands_for(seen, wanted)
+  claim seen.touches(x, y) == wanted.touches(x, y) and seen.shades(x, y) == wanted.shades(x, y)
+
+  same_pixel(seen, wanted, x, y)
+  same_pixel(seen, wanted, x - 1, y)
+  same_pixel(seen, wanted, x + 1, y)
+  same_pixel(seen, wanted, x, y - 1)
+  same_pixel(seen, wanted, x, y + 1)
+}
+
+proof fn portrays_both(sprite: Sprite, seen: Scene, wanted: Scene, palette: Palette) {
+  require stands_for(seen, wanted), portrays(sprite, seen, palette)
+  claim portrays(sprite, wanted, palette)
+
+  prove every x: Int, y: Int { belongs(sprite.shows(x, y), wanted, palette, x, y) } by {
+    turning_is_facing(seen, wanted, x, y)
+  }
+}
+
+// A shadow needn't be right where a cube or its outline hides it.
+spec fn Sample.suits(self, scene: Scene, x: Int, y: Int) -> Bool {
+  (self is :surface(_)) == scene.covers(x, y)
+    and (scene.touches(x, y) or (self is :shadowed_ground) == scene.shades(x, y))
+}
+
+spec fn is_surface(samples: [List<Sample>], x: Int, y: Int) -> Bool {
+  0 <= y < samples.size and 0 <= x < samples[y].size and samples[y][x] is :surface(_)
+}
+
+spec fn borders_surface(samples: [List<Sample>], x: Int, y: Int) -> Bool {
+  is_surface(samples, x, y + 1)
+    or is_surface(samples, x - 1, y)
+    or is_surface(samples, x + 1, y)
+    or is_surface(samples, x, y - 1)
+}
+
+spec fn is_painted(
+  picture: Picture,
+  samples: [List<Sample>],
+  width: Int,
+  palette: Palette,
+) -> Bool {
+  picture.width == width and picture.rows.size == samples.size and every y in 0..samples.size {
+    every x in 0..width {
+      x < samples[y].size
+        and if is_surface(samples, x, y) or borders_surface(samples, x, y) {
+          picture.rows[y][x] is not none
+        } else {
+          picture.rows[y][x]
+            == if samples[y][x] is :shadowed_ground { palette.ground_shadow } else { none }
+        }
+    }
+  }
+}
+
+spec fn are_sampled(samples: [List<Sample>], scene: Scene, frame: Frame) -> Bool {
+  samples.size == frame.height and every y, row in samples {
+    row.size == frame.width
+      and every x, found in row { found.suits(scene, frame.left + x, frame.top + y) }
+  }
+}
+
+spec fn holds_all(frame: Frame, scene: Scene) -> Bool {
+  every pixel: Pixel { holds(frame, scene, pixel) }
+}
+
+spec fn holds(frame: Frame, scene: Scene, pixel: Pixel) -> Bool {
+  frame.surrounds(pixel.x, pixel.y)
+    or not (scene.covers(pixel.x, pixel.y) or scene.shades(pixel.x, pixel.y))
+}
+
+proof fn sampled_right(scene: Scene, frame: Frame, samples: [List<Sample>], x: Int, y: Int) {
+  require holds_all(frame, scene), are_sampled(samples, scene, frame)
+  claim is_surface(samples, x - frame.left, y - frame.top) == scene.covers(x, y)
+  claim if scene.covers(x, y) or scene.shades(x, y) { frame.surrounds(x, y) }
+
+  prove holds(frame, scene, Pixel { x, y })
+}
+
+proof fn painted_right(
+  scene: Scene,
+  frame: Frame,
+  samples: [List<Sample>],
+  palette: Palette,
+  sprite: Sprite,
+  x: Int,
+  y: Int,
+) {
+  require holds_all(frame, scene), are_sampled(samples, scene, frame)
+  require is_painted(sprite.picture, samples, frame.width, palette)
+  require sprite.anchor_x == -frame.left, sprite.anchor_y == -frame.top
+  claim belongs(sprite.shows(x, y), scene, palette, x, y)
+
+  sampled_right(scene, frame, samples, x, y)
+  sampled_right(scene, frame, samples, x - 1, y)
+  sampled_right(scene, frame, samples, x + 1, y)
+  sampled_right(scene, frame, samples, x, y - 1)
+  sampled_right(scene, frame, samples, x, y + 1)
+}
