@@ -27,7 +27,11 @@ pub type Camera {
   claim 2 * @pivot.x == @corner.x and 2 * @pivot.y == @corner.y and @pivot.z == 0
 
 // How many pixels tall a cube's side is. That's the scale times cos 30 degrees.
-pub fn rise(scale: Scale) -> Int { (scale * 866 + 500) / 1000 }
+pub fn rise(scale: Scale) -> Int {
+  claim (2 * result - 1).power(2) < 3 * scale * scale < (2 * result + 1).power(2) by { cases scale }
+
+  (scale * 866 + 500) / 1000
+}
 
 // How far a cube's edge goes across a diagonal view, in quarter pixels. That's the scale over the
 // square root of 2, in whole pixels unless that would make a turning model swell or shrink by more
@@ -37,6 +41,13 @@ pub table slant(scale: Scale) -> Int {
   2    => 6
   5    => 14
   else => 4 * ((scale * 707 + 500) / 1000)
+}
+
+// A cube's diagonal is from 93% to 107% of what it would be with no rounding.
+pub proof fn turning_keeps_size(scale: Scale) {
+  claim 8 * (93 * scale).power(2) < (100 * slant(scale)).power(2) < 8 * (107 * scale).power(2) by {
+    cases scale
+  }
 }
 
 // These are one direction as each angle sees it, so the sun stays put while a model turns.
@@ -94,6 +105,12 @@ pub fn Camera.depth_jump(self) -> Int { @units * (@up.z + 7) / 8 }
 
 // The pixel that a point falls in, counted right and down from the anchor.
 pub fn Camera.pixel_of(self, point: Vector) -> (Int, Int) {
+  claim every layers: Int {
+    if point.z == layers * @units { @falls_in(point.x, point.y, layers, result.0, result.1) }
+  } by {
+    scale_cancels(self, point, layers, result.0, result.1)
+  }
+
   offset = point.minus(@pivot)
   (offset.dot(@right).floor_div(8 * @units), (-offset.dot(@up)).floor_div(8 * @units))
 }
@@ -137,19 +154,13 @@ pub fn Camera.ray(self, x: Int, y: Int) -> Ray {
     if @is_aimed_at(model) and model.encloses(cell) {
       result.passes(cell) == @scene(model).block(cell).covers(x, y) and not result.starts_in(cell)
     }
-  } by {
-    prove result.origin.z > @corner.z
-    product_grows(cell.z + 1, @units, model.height, @units)
-    prove result.origin.z > (cell.z + 1) * @units
-    rays.from_above(result, cell)
-    prove result.lines_up_with(cell) == @scene(model).block(cell).covers(x, y) by {
-      cases @angle
-      cases @scale
-    }
   }
 
   steps_back = @corner.z / -@sight.z + 1
-  Ray { origin: @ground_at(x, y).minus(@sight.times(steps_back)), direction: @sight, units: @units }
+  ground = @ground_at(x, y)
+  ray = Ray { origin: ground.minus(@sight.times(steps_back)), direction: @sight, units: @units }
+  proof finds_cubes(self, x, y, ground, steps_back, ray)
+  ray
 }
 
 // A rectangle of pixels, counted from the anchor.
@@ -203,9 +214,6 @@ fn Bounds.joined(self, other: Bounds) -> Bounds {
 fn Camera.base_moved_by(self, offset: Vector) -> Bounds {
   claim every layers: Int {
     if offset.z == layers * @units { @bounds_base(offset, layers, result) }
-  } by {
-    cases @angle
-    cases @scale
   }
 
   Bounds {

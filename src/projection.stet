@@ -80,3 +80,24 @@ pub spec fn Block.shades(self, x: Int, y: Int) -> Bool {
       and is_within(back, 9 * @edge + fall)
   }
 }
+
+// These two say what the artist would notice first, in case the shapes above were wrong.
+
+// No cube is too small to be seen. The pixel that its middle falls in is never clear.
+pub proof fn no_cube_vanishes(scene: Scene, cell: Vector) {
+  require scene.model.cube(cell) is not none
+
+  spec block = scene.block(cell)
+  spec x = block.right.floor_div(16)
+  spec y = (-block.away - 2 * block.level * block.rise).floor_div(32)
+  claim scene.touches(x, y)
+
+  prove block.edge >= 6 and block.rise >= 8
+  prove block.covers(x, y) or block.covers(x - 1, y) or block.covers(x, y - 1)
+}
+
+// A post on the middle of the grid stands on the anchor, whichever way the model faces.
+pub proof fn middle_stays_still(scene: Scene, cell: Vector) {
+  require 2 * cell.x + 1 == scene.model.width, 2 * cell.y + 1 == scene.model.depth
+  claim scene.block(cell).right == 0 and scene.block(cell).away == 0
+}

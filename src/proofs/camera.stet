@@ -1,6 +1,8 @@
-// Why the frame is large enough: every cube and its shadow are within reach of the ground point,
-// and the frame spans that reach.
+// Why the camera agrees with projection.stet. With a scale and an angle chosen, that's all linear.
 part of camera
+
+// The frame is large enough, because every cube and its shadow are within reach of the ground
+// point, and the frame spans that reach.
 
 // How far a model's box and its shadow go from the anchor, in ninths of the units of a Block.
 spec data Reach { left: Int, right: Int, lid: Int, shadow: Int, down: Int }
@@ -64,6 +66,33 @@ spec fn Reach.is_spanned_by(self, base: Bounds, lid: Bounds, shadow: Bounds) -> 
     and 144 * (shadow.right + 1) + 72 > @right
 }
 
+// What pixel_of works out for a point at the top of so many layers, with the scale canceled.
+spec fn Camera.falls_in(self, x: Int, y: Int, layers: Int, column: Int, row: Int) -> Bool {
+  (across, back) = (x - @pivot.x, y - @pivot.y)
+  (sideways, away, pixel) = match @angle {
+    :straight => (across, back, 256)
+    :diagonal => (across - back, across + back, 1024)
+  }
+
+  column == sideways.floor_div(pixel)
+    and row == (-away).floor_div(2 * pixel) - layers * rise(@scale)
+}
+
+proof fn scale_cancels(camera: Camera, point: Vector, layers: Int, column: Int, row: Int) {
+  spec x = point.x - camera.pivot.x
+  spec y = point.y - camera.pivot.y
+
+  require point.z == layers * camera.units
+  require column == (x * camera.right.x + y * camera.right.y).floor_div(8 * camera.units)
+  require row
+    == (-x * camera.up.x - y * camera.up.y - point.z * camera.up.z).floor_div(8 * camera.units)
+
+  claim camera.falls_in(point.x, point.y, layers, column, row) by {
+    cases camera.angle
+    cases camera.scale
+  }
+}
+
 // What base_moved_by works out, with the scale canceled.
 spec fn Camera.bounds_base(self, offset: Vector, layers: Int, bounds: Bounds) -> Bool {
   opaque
@@ -99,6 +128,7 @@ proof fn bounds_span_reach(
   }
 }
 
+// A pixel's two rays, from the viewer and to the sun, meet at this point on the ground.
 spec fn Camera.sees_ground(self, x: Int, y: Int, point: Vector) -> Bool {
   (across, away) = (2 * x + 1, -(2 * y + 1))
   point.z == 0 and match @angle {
@@ -137,6 +167,47 @@ proof fn is_under_cube(camera: Camera, model: Model, cell: Vector, x: Int, y: In
     camera.sees_ground(x, y, point),
     camera.sunward(point).starts_in(cell)
   claim camera.scene(model).block(cell).covers(x, y - 1) by {
+    cases camera.angle
+    cases camera.scale
+  }
+}
+
+spec fn Camera.aims(self, ray: Ray, ground: Vector, steps_back: Int) -> Bool {
+  ray.direction == @sight
+    and ray.units == @units
+    and ray.origin.x == ground.x - @sight.x * steps_back
+    and ray.origin.y == ground.y - @sight.y * steps_back
+    and ray.origin.z == -@sight.z * steps_back
+}
+
+proof fn finds_cubes(camera: Camera, x: Int, y: Int, ground: Vector, steps_back: Int, ray: Ray) {
+  require camera.sees_ground(x, y, ground), camera.aims(ray, ground, steps_back)
+  require ray.origin.z > camera.corner.z
+  claim every model: Model, cell: Vector {
+    if camera.is_aimed_at(model) and model.encloses(cell) {
+      ray.passes(cell) == camera.scene(model).block(cell).covers(x, y) and not ray.starts_in(cell)
+    }
+  } by {
+    product_grows(cell.z + 1, camera.units, model.height, camera.units)
+    rays.from_above(ray, cell)
+    cube_lines_up(camera, model, cell, x, y, ground, steps_back, ray)
+  }
+}
+
+proof fn cube_lines_up(
+  camera: Camera,
+  model: Model,
+  cell: Vector,
+  x: Int,
+  y: Int,
+  ground: Vector,
+  steps_back: Int,
+  ray: Ray,
+) {
+  require camera.is_aimed_at(model),
+    camera.sees_ground(x, y, ground),
+    camera.aims(ray, ground, steps_back)
+  claim ray.lines_up_with(cell) == camera.scene(model).block(cell).covers(x, y) by {
     cases camera.angle
     cases camera.scale
   }
