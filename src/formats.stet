@@ -1,7 +1,7 @@
 // Writes the sheet as SVG and as PPM, and the index as JSON.
 import json { Json }
 import markup
-import ./atlas { Atlas }
+import ./atlas { Atlas, Entry }
 import ./camera { Scale }
 import ./palette { Palette }
 import ./picture { Color, Picture }
@@ -49,10 +49,27 @@ pub fn key_color(palette: Palette) -> Color? {
   none
 }
 
+spec fn rgb(pixel: Color?, key: Color) -> [u8] {
+  color = pixel else key
+  [u8(color / 0x10000), u8(color / 0x100 % 0x100), u8(color % 0x100)]
+}
+
+spec fn rgb_row(row: [Color?], key: Color) -> [u8] { row.flat_map(pixel => rgb(pixel, key)) }
+
 pub fn ppm(sheet: Picture, key: Color) -> List<u8> {
+  spec header = "P6\n{sheet.width} {sheet.rows.size}\n255\n".bytes
+  claim result == header + sheet.rows.flat_map(row => rgb_row(row, key))
+
   var bytes = concat(["P6\n{sheet.width} {sheet.height()}\n255\n"])
-  for row in sheet.rows {
-    for pixel in row { bytes.extend((pixel else key).be_bytes()[1..]) }
+  for y, row in sheet.rows {
+    invariant bytes == header + sheet.rows[..y].flat_map(done => rgb_row(done, key))
+
+    spec above = bytes
+    for x, pixel in row {
+      invariant bytes == above + rgb_row(row[..x], key)
+
+      bytes.extend((pixel else key).be_bytes()[1..])
+    }
   }
 
   bytes
@@ -77,7 +94,30 @@ pub data IndexedView is Json {
   anchor_y: Int,
 }
 
+spec fn IndexedView.records(self, entry: Entry) -> Bool {
+  @model == entry.model
+    and @facing == entry.facing.name
+    and @x == entry.place.x
+    and @y == entry.place.y
+    and @width == entry.place.width
+    and @height == entry.place.height
+    and @anchor_x == entry.anchor_x
+    and @anchor_y == entry.anchor_y
+}
+
+spec fn Index.describes(self, atlas: Atlas) -> Bool {
+  @width == atlas.sheet.width
+    and @height == atlas.sheet.rows.size
+    and @views.size == atlas.entries.size
+    and every at, view in @views { view.records(atlas.entries[at]) }
+}
+
 pub fn index(atlas: Atlas, scale: Scale, key: Color) -> Text {
+  // A game that reads this JSON gets every entry as it was.
+  claim any found: Index {
+    json.means(result, found) and found.describes(atlas) and found.scale == scale
+  }
+
   views = atlas.entries.map(entry => IndexedView {
     model: entry.model,
     facing: entry.facing.name,

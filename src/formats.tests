@@ -1,4 +1,3 @@
-import ./atlas { Entry }
 import ./packing { Place }
 import ./sketches { picture_of }
 
