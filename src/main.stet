@@ -32,6 +32,8 @@ fn describe(file: cli.File, mistake: Mistake) -> Text {
 }
 
 fn read_catalog(files: [cli.File]) -> Catalog {
+  claim if succeeds { Catalog.read never failed and io.read_text never failed }
+
   var catalog = Catalog {}
   for file in files {
     text = io.read_text(file.path()) catch e { fail bad_command("{e}") }
@@ -56,12 +58,32 @@ fn make_outputs(catalog: Catalog, scale: Scale) -> Outputs {
   }
 }
 
+fn svg_in(folder: Path) -> Path { "{folder}/sheet.svg" }
+fn ppm_in(folder: Path) -> Path { "{folder}/sheet.ppm" }
+fn index_in(folder: Path) -> Path { "{folder}/sheet.json" }
+
 // The old index goes first and the new one comes last. So wherever this is cut short, an index
 // that's there describes the sheets beside it.
 fn save(folder: Path, outputs: Outputs, inputs: [cli.File]) {
-  for name in ["sheet.svg", "sheet.ppm", "sheet.json"] {
+  claim before io.remove(_, _) { io.lock returned _ }
+  claim before io.save(_, _, _) {
+    any io.remove(path, is_durable) returned _ { path == index_in(folder) and is_durable }
+  }
+
+  claim io.save.calls.size <= 3
+  claim before io.save(path, data, is_durable) {
+    io.save never failed and is_durable and match io.save.calls.size {
+      0 => path == svg_in(folder) and data == outputs.svg.bytes
+      1 => path == ppm_in(folder) and data == outputs.ppm
+      else => path == index_in(folder) and data == outputs.index.bytes
+    }
+  }
+
+  claim if succeeds { io.save.calls.size == 3 and io.save never failed }
+
+  for output in [svg_in(folder), ppm_in(folder), index_in(folder)] {
     for input in inputs {
-      if io.is_same_file(input.path(), "{folder}/{name}") {
+      if io.is_same_file(input.path(), output) {
         fail bad_command("{input.text()} is an input, and would be overwritten")
       }
     }
@@ -69,13 +91,17 @@ fn save(folder: Path, outputs: Outputs, inputs: [cli.File]) {
 
   io.make_folders(folder)
   _lock = io.lock("{folder}/")
-  io.remove("{folder}/sheet.json")
-  io.save("{folder}/sheet.svg", outputs.svg)
-  io.save("{folder}/sheet.ppm", outputs.ppm)
-  io.save("{folder}/sheet.json", outputs.index)
+  io.remove(index_in(folder))
+  io.save(svg_in(folder), outputs.svg)
+  io.save(ppm_in(folder), outputs.ppm)
+  io.save(index_in(folder), outputs.index)
 }
 
 fn run(options: Options) {
+  // A mistake in the models leaves the last sheet alone.
+  claim before save(_, _, _) { read_catalog returned _ }
+  claim never uses files except [files.read, save]
+
   outputs = make_outputs(read_catalog(options.files), options.scale)
   save(options.out.path(), outputs, options.files) catch io.Error(e) { fail not_saved("{e}") }
 }
