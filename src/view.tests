@@ -115,6 +115,30 @@ test "a drop behind an edge is outlined, but a step up and a change of material 
   expect profile_of("a b") == "700999996"
 }
 
+test "from a corner, both back edges of a block are outlined in its own darkest shade" {
+  expect sketch_of(view_of("aaa aaa aaa;... ... b..", 6, :south_east).picture) == """
+    ............77............
+    ..........770077..........
+    ........7700000077........
+    ......77000066000077......
+    ....770000669966000077....
+    ..7700000099999900000077..
+    .700000009999999900000007.
+    71000000099999999000000027
+    71110000099999999100002227
+    71111100099999999111222227
+    71111111199999999222222227
+    71111111119999992222222227
+    .711111111119922222222227.
+    ..7711111111122222222277..
+    ....771111111222222277....
+    ......77111112222277......
+    ........7711122277........
+    ..........771277..........
+    ............77............
+    """
+}
+
 test "a flat top has no outline inside it at any scale" {
   (scale, facing) = (each(1..=32), each(Facing.south, Facing.south_east))
   for row in sketch_of(view_of("aa aa", scale, facing).picture).lines() {

@@ -1,0 +1,62 @@
+import ./camera { Angle }
+
+type Place = Int where 0 <= it <= 2
+
+// The faces that each angle sees: their steps down, their normal, and two directions along them.
+fn faces_seen(angle: Angle) -> List<(Int, Vector, Vector, Vector)> {
+  (x, y, z) =
+    (Vector { x: 1, y: 0, z: 0 }, Vector { x: 0, y: 1, z: 0 }, Vector { x: 0, y: 0, z: 1 })
+  match angle {
+    :straight => [(0, z, x, y), (1, y.times(-1), x, z)]
+    :diagonal => [(0, z, x, y), (1, x.times(-1), y, z), (2, y.times(-1), x, z)]
+  }
+}
+
+// The slow way to find a shadow: whether the line to the sun runs through this one cube.
+fn hides_sun(cube: Vector, point: Vector, camera: Camera) -> Bool {
+  var enters = 0.0, leaves = F64.infinity()
+  low = cube.times(camera.units).minus(point)
+  for (gap, speed) in [(low.x, camera.sun.x), (low.y, camera.sun.y), (low.z, camera.sun.z)] {
+    (a, b) = (F64(gap) / F64(speed), F64(gap + camera.units) / F64(speed))
+    enters = max(enters, min(a, b))
+    leaves = min(leaves, max(a, b))
+  }
+
+  enters < leaves
+}
+
+// The cells that are within a third of a cube of a point that's this far along its own.
+fn neighbors(percent: Int) -> List<Int> {
+  if percent <= 33 { [0, -1] } else if percent >= 67 { [0, 1] } else { [0] }
+}
+
+test "every face is shaded as README.md says" (places: List<(Place, Place, Place)>, angle: Angle) {
+  cubes = places.map(((x, y, z)) => Vector { x, y, z })
+  model = Model(3, 3, 3, cell => if cubes.has(cell) { 'a' } else { none })
+  camera = Camera(model, 4, angle)
+  for cube in Set.of(cubes) {
+    for (face_steps, normal, across, along) in faces_seen(angle) {
+      air = cube.plus(normal)
+      if cubes.has(air) { continue }
+
+      // The corner of the cell in front of the face, and then one unit off the face.
+      off_face = if normal.z > 0 { normal } else { normal.times(1 - camera.units) }
+      corner = air.times(camera.units).plus(off_face)
+
+      // These lie on both sides of a crevice's reach, and no line to the sun just grazes a cube.
+      for a in [7, 31, 35, 65, 69, 93] {
+        for b in [9, 32, 34, 66, 68, 91] {
+          point = corner
+            .plus(across.times(camera.units * a / 100))
+            .plus(along.times(camera.units * b / 100))
+          is_shadowed = face_steps < 2 and cubes.any(other => hides_sun(other, point, camera))
+          is_crevice = neighbors(a).any(i => neighbors(b)
+            .any(j => { cubes.has(air.plus(across.times(i)).plus(along.times(j))) }))
+
+          expect steps_down(model, camera, Hit { material: 'a', normal, point })
+            == face_steps + [is_shadowed, is_crevice].count(is_darker => is_darker)
+        }
+      }
+    }
+  }
+}
