@@ -1,3 +1,4 @@
+import random
 import ./model { Vector }
 
 fn catalog_of(text: Str) -> Catalog {
@@ -40,6 +41,34 @@ test "layers are stacked from the bottom, and the last row is the front" {
   expect List.filled_by(3, z => step.cube(Vector { x: 2, y: 0, z })) == ['w', 'w', none]
 }
 
+type Side = Int where 1 <= it <= 100
+type TypedLayers = List<(u8, u8)> where 1 <= it.size <= 6  // Each has a repeat and a seed.
+
+test "a model is read back cube for cube" (width: Side, depth: Side, layers: TypedLayers) {
+  var text = "material w 000001\nmaterial W 000002\nmodel m\n", stack = List<List<Text>>()
+  for (repeat, seed) in layers {
+    var rng = random.new(seed)
+    rows =
+      List.filled_by(depth, _ => List.filled_by(width, _ => ["w", "W", "."][rng.below(3)]).join(""))
+    text.add("layer x{repeat % 3 + 1}\n{rows.join("\n")}\n")
+    stack.grow_by(repeat % 3 + 1, rows.reversed())
+  }
+
+  if stack.all(rows => rows.all(row => row == ".".repeat(width))) {
+    expect catalog_of(text) fails Mistake { line: 3, problem: :empty_model, .. }
+    return
+  }
+
+  model = catalog_of(text).models["m"]
+  expect (model.width, model.depth, model.height) == (width, depth, stack.size)
+  for z, rows in stack {
+    for y, row in rows {
+      expect List.filled_by(width, x => model.cube(Vector { x, y, z }))
+        == row.bytes.map(mark => Material.of(mark))
+    }
+  }
+}
+
 test "a file from a Windows editor reads the same" {
   expect catalog_of("\u{feff}" + sample.replace("\n", "\r\n")) == catalog_of(sample)
 }
@@ -74,11 +103,15 @@ test "mistakes in models" {
   expect mistake_in("model a;layer;w w") == (4, :unknown_line)
   expect mistake_in(each("model", "model a b")) == (2, :bad_model)
   expect mistake_in("model a;layer;w;model a") == (5, :second_model)
+  expect mistake_in("model a;layer;w;model b;layer;w;model a") == (8, :second_model)
   expect mistake_in("layer") == (2, :stray_layer)
   expect mistake_in("w") == (2, :stray_row)
   expect mistake_in("model a;w") == (3, :stray_row)
   expect mistake_in("model a;layer;ww;layer;w") == (6, :uneven_row)
+  expect mistake_in("model a;layer;w;layer;ww") == (6, :uneven_row)
+  expect mistake_in("model a;layer;w;{each("ww", "..")}") == (5, :uneven_row)
   expect mistake_in("model a;layer;w;layer;w;w") == (5, :uneven_layer)
+  expect mistake_in("model a;layer;w;w;layer;w") == (6, :uneven_layer)
   expect mistake_in("model a;layer;layer;w") == (3, :empty_layer)
   expect mistake_in("model a") == (2, :empty_model)
   expect mistake_in("model a;layer;..;model b") == (2, :empty_model)
