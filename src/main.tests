@@ -54,14 +54,25 @@ test "a wrong command line" with scenarios {
 }
 
 test "an input is never overwritten" with scenarios {
+  name = each("sheet.svg", "sheet.ppm", "sheet.json")
+  inputs = each("shades {name}", "shades {name} bar")
   with_tool(() => {
-    write_file("sheet.json", "model cube\nlayer\na\n")
-    expect run_command("shades sheet.json -o .") == CommandResult {
+    write_file(name, "model cube\nlayer\na\n")
+    expect run_command("{inputs} -o .") == CommandResult {
       exit_code: 2,
-      stderr: "sprites: sheet.json is an input, and would be overwritten\n",
+      stderr: "sprites: {name} is an input, and would be overwritten\n",
     }
 
-    expect read_file("sheet.json") == "model cube\nlayer\na\n"
+    expect read_file(name) == "model cube\nlayer\na\n"
+  })
+}
+
+test "the scale is 4 by default" with scenarios {
+  with_tool(() => {
+    expect run_command("shades cube -o out -s 4") == CommandResult {}
+    wanted = saved_files()
+    expect run_command("shades cube -o out") == CommandResult {}
+    expect saved_files() == wanted
   })
 }
 
