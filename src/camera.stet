@@ -28,7 +28,7 @@ pub type Camera {
 
 // How many pixels tall a cube's side is. That's the scale times cos 30 degrees.
 pub fn rise(scale: Scale) -> Int {
-  claim (2 * result - 1).power(2) < 3 * scale * scale < (2 * result + 1).power(2) by { cases scale }
+  claim (2 * result - 1).power(2) < 3 * scale * scale < (2 * result + 1).power(2)
 
   (scale * 866 + 500) / 1000
 }
@@ -45,9 +45,7 @@ pub table slant(scale: Scale) -> Int {
 
 // A cube's diagonal is from 93% to 107% of what it would be with no rounding.
 pub proof fn turning_keeps_size(scale: Scale) {
-  claim 8 * (93 * scale).power(2) < (100 * slant(scale)).power(2) < 8 * (107 * scale).power(2) by {
-    cases scale
-  }
+  claim 8 * (93 * scale).power(2) < (100 * slant(scale)).power(2) < 8 * (107 * scale).power(2)
 }
 
 // These are one direction as each angle sees it, so the sun stays put while a model turns.

@@ -91,9 +91,6 @@ pub proof fn no_cube_vanishes(scene: Scene, cell: Vector) {
   spec x = block.right.floor_div(16)
   spec y = (-block.away - 2 * block.level * block.rise).floor_div(32)
   claim scene.touches(x, y)
-
-  prove block.edge >= 6 and block.rise >= 8
-  prove block.covers(x, y) or block.covers(x - 1, y) or block.covers(x, y - 1)
 }
 
 // A post on the middle of the grid stands on the anchor, whichever way the model faces.

@@ -126,7 +126,7 @@ pub fn trace(model: Model, ray: Ray) -> Hit? {
     }
 
     cell = Vector { x: x.cell, y: y.cell, z: z.cell }
-    prove is_next(ray, from, cell)
+    prove is_next(ray, from, cell)  // The step was the one that the ray takes.
     proof step_stays_on_ray(ray, from, cell)
     prove every target: Vector {
       if ray.strikes(model, target) and target != cell {
@@ -137,7 +137,6 @@ pub fn trace(model: Model, ray: Ray) -> Hit? {
     }
 
     if model.cube(cell) is some(material) {
-      prove ray.strikes(model, cell)
       on_face = origin.plus(direction.times(time).over(ticks))
       return Hit { material, normal, point: nearest_inside(cell.plus(normal), on_face, units) }
     }

@@ -60,9 +60,7 @@ fn turn(model: Model, facing: Facing) -> Model {
   for turns in 0..facing.quarter_turns {
     invariant is_turned(turned, model, turns)
 
-    spec before = turned
     turned = turned.turned()
-    proof turns_add_up(turned, before, model, turns)
   }
 
   turned
@@ -85,8 +83,6 @@ fn photograph(model: Model, camera: Camera, palette: Palette) -> Sprite {
   prove are_sampled(samples, camera.scene(model), frame)
   prove every x: Int, y: Int {
     belongs(sprite.shows(x, y), camera.scene(model), palette, x, y)
-  } by {
-    painted_right(camera.scene(model), frame, samples, palette, sprite, x, y)
   }
 
   sprite

@@ -1,4 +1,4 @@
-// Why the camera agrees with projection.stet. With a scale and an angle chosen, that's all linear.
+// Why the camera agrees with projection.stet.
 part of camera
 
 // The frame is large enough, because every cube and its shadow are within reach of the ground
@@ -31,14 +31,10 @@ spec fn Frame.spans(self, reach: Reach) -> Bool {
 proof fn stays_in_reach(camera: Camera, model: Model, cell: Vector, x: Int, y: Int) {
   require model.encloses(cell)
   claim if camera.scene(model).block(cell).covers(x, y) { camera.reach(model).has(x, y) } by {
-    cases camera.angle
     cases camera.scale
   }
 
-  claim if camera.scene(model).block(cell).shades(x, y) { camera.reach(model).has(x, y) } by {
-    cases camera.angle
-    cases camera.scale
-  }
+  claim if camera.scene(model).block(cell).shades(x, y) { camera.reach(model).has(x, y) }
 }
 
 proof fn spanning_surrounds(frame: Frame, camera: Camera, model: Model, x: Int, y: Int) {
@@ -87,10 +83,7 @@ proof fn scale_cancels(camera: Camera, point: Vector, layers: Int, column: Int, 
   require row
     == (-x * camera.up.x - y * camera.up.y - point.z * camera.up.z).floor_div(8 * camera.units)
 
-  claim camera.falls_in(point.x, point.y, layers, column, row) by {
-    cases camera.angle
-    cases camera.scale
-  }
+  claim camera.falls_in(point.x, point.y, layers, column, row) by { cases camera.scale }
 }
 
 // What base_moved_by works out, with the scale canceled.
@@ -122,10 +115,7 @@ proof fn bounds_span_reach(
   require camera.bounds_base(Vector { x: 0, y: 0, z: 0 }, 0, base)
   require camera.bounds_base(Vector { x: 0, y: 0, z: camera.corner.z }, model.height, lid)
   require camera.bounds_base(fall, 0, shadow)
-  claim camera.reach(model).is_spanned_by(base, lid, shadow) by {
-    cases camera.angle
-    cases camera.scale
-  }
+  claim camera.reach(model).is_spanned_by(base, lid, shadow)
 }
 
 // A pixel's two rays, from the viewer and to the sun, meet at this point on the ground.
@@ -158,7 +148,6 @@ proof fn shadow_lines_up(
   claim camera.sunward(point).rises_through(cell)
       == camera.scene(model).block(cell).shades(x, y) by {
     cases camera.angle
-    cases camera.scale
   }
 }
 
@@ -166,10 +155,7 @@ proof fn is_under_cube(camera: Camera, model: Model, cell: Vector, x: Int, y: In
   require camera.is_aimed_at(model),
     camera.sees_ground(x, y, point),
     camera.sunward(point).starts_in(cell)
-  claim camera.scene(model).block(cell).covers(x, y - 1) by {
-    cases camera.angle
-    cases camera.scale
-  }
+  claim camera.scene(model).block(cell).covers(x, y - 1) by { cases camera.angle }
 }
 
 spec fn Camera.aims(self, ray: Ray, ground: Vector, steps_back: Int) -> Bool {
@@ -188,7 +174,6 @@ proof fn finds_cubes(camera: Camera, x: Int, y: Int, ground: Vector, steps_back:
       ray.passes(cell) == camera.scene(model).block(cell).covers(x, y) and not ray.starts_in(cell)
     }
   } by {
-    product_grows(cell.z + 1, camera.units, model.height, camera.units)
     rays.from_above(ray, cell)
     cube_lines_up(camera, model, cell, x, y, ground, steps_back, ray)
   }
@@ -208,7 +193,6 @@ proof fn cube_lines_up(
     camera.sees_ground(x, y, ground),
     camera.aims(ray, ground, steps_back)
   claim ray.lines_up_with(cell) == camera.scene(model).block(cell).covers(x, y) by {
-    cases camera.angle
     cases camera.scale
   }
 }

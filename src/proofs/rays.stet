@@ -59,7 +59,6 @@ proof fn step_stays_on_ray(ray: Ray, from: Vector, to: Vector) {
   require ray.passes(from), is_next(ray, from, to)
   claim ray.passes(to) and not ray.starts_in(to)
 
-  paces_are_positive(ray)
   time_goes_on(ray.along_x(), from.x, to.x)
   time_goes_on(ray.along_y(), from.y, to.y)
   time_goes_on(ray.along_z(), from.z, to.z)
@@ -70,7 +69,6 @@ proof fn step_skips_nothing(ray: Ray, from: Vector, to: Vector, target: Vector) 
   require ray.passes(target), lies_ahead(ray, target, from.x, from.y, from.z)
   claim target == to or lies_ahead(ray, target, to.x, to.y, to.z)
 
-  paces_are_positive(ray)
   time_goes_on(ray.along_x(), from.x, target.x)
   time_goes_on(ray.along_y(), from.y, target.y)
   time_goes_on(ray.along_z(), from.z, target.z)
@@ -108,9 +106,11 @@ proof fn skipped_only_air(
   time_goes_on(tx, x.cell, target.x)
   time_goes_on(ty, y.cell, target.y)
   time_goes_on(tz, z.cell, target.z)
+
+  // If the time is 0, no axis has moved yet.
   starts_at_zero(tx, x.cell)
-  starts_at_zero(ty, y.cell)
-  starts_at_zero(tz, z.cell)
+  starts_at_zero(ty, y.cell)  // Likewise.
+  starts_at_zero(tz, z.cell)  // Likewise.
 }
 
 proof fn starts_at_zero(track: Track, cell: Int) {

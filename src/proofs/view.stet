@@ -23,21 +23,6 @@ spec fn is_turned(turned: Model, model: Model, turns: Int) -> Bool {
     }
 }
 
-proof fn turns_add_up(after: Model, before: Model, model: Model, turns: Int) {
-  require 0 <= turns < 3, is_turned(before, model, turns), after.is_turn_of(before)
-  claim is_turned(after, model, turns + 1)
-
-  prove every cell: Vector {
-    if model.encloses(cell) {
-      after.cube(moved(cell, model, turns + 1)) == model.cube(cell)
-    }
-  } by {
-    prove before.encloses(moved(cell, model, turns))
-    prove before.cube(moved(cell, model, turns)) == model.cube(cell)
-    cases turns
-  }
-}
-
 // The camera's scene is the wanted one with its model turned.
 spec fn stands_for(seen: Scene, wanted: Scene) -> Bool {
   is_turned(seen.model, wanted.model, wanted.facing.quarter_turns)
@@ -48,10 +33,7 @@ spec fn stands_for(seen: Scene, wanted: Scene) -> Bool {
 
 proof fn same_block(seen: Scene, wanted: Scene, cell: Vector) {
   require stands_for(seen, wanted), wanted.model.encloses(cell)
-  claim seen.block(moved(cell, wanted.model, wanted.facing.quarter_turns))
-      == wanted.block(cell) by {
-    cases wanted.facing
-  }
+  claim seen.block(moved(cell, wanted.model, wanted.facing.quarter_turns)) == wanted.block(cell)
 }
 
 proof fn same_pixel(seen: Scene, wanted: Scene, x: Int, y: Int) {
@@ -66,7 +48,6 @@ proof fn same_pixel(seen: Scene, wanted: Scene, x: Int, y: Int) {
     }
   } by {
     same_block(seen, wanted, cell)
-    prove seen.model.cube(moved(cell, wanted.model, turns)) is not none
   }
 
   prove every cell: Vector {
@@ -76,12 +57,8 @@ proof fn same_pixel(seen: Scene, wanted: Scene, x: Int, y: Int) {
     }
   } by {
     spec source = moved(cell, seen.model, (4 - turns) % 4)
-    prove wanted.model.encloses(source) and moved(source, wanted.model, turns) == cell by {
-      cases wanted.facing
-    }
-
-    same_block(seen, wanted, source)
-    prove wanted.model.cube(source) is not none
+    prove wanted.model.encloses(source) and moved(source, wanted.model, turns) == cell
+    same_block(seen, wanted, source)  // Every turned cube came from one of the model's.
   }
 }
 
@@ -90,10 +67,6 @@ proof fn turning_is_facing(seen: Scene, wanted: Scene, x: Int, y: Int) {
   claim seen.touches(x, y) == wanted.touches(x, y) and seen.shades(x, y) == wanted.shades(x, y)
 
   same_pixel(seen, wanted, x, y)
-  same_pixel(seen, wanted, x - 1, y)
-  same_pixel(seen, wanted, x + 1, y)
-  same_pixel(seen, wanted, x, y - 1)
-  same_pixel(seen, wanted, x, y + 1)
 }
 
 proof fn portrays_both(sprite: Sprite, seen: Scene, wanted: Scene, palette: Palette) {
@@ -155,33 +128,4 @@ spec fn holds_all(frame: Frame, scene: Scene) -> Bool {
 spec fn holds(frame: Frame, scene: Scene, pixel: Pixel) -> Bool {
   frame.surrounds(pixel.x, pixel.y)
     or not (scene.covers(pixel.x, pixel.y) or scene.shades(pixel.x, pixel.y))
-}
-
-proof fn sampled_right(scene: Scene, frame: Frame, samples: [List<Sample>], x: Int, y: Int) {
-  require holds_all(frame, scene), are_sampled(samples, scene, frame)
-  claim is_surface(samples, x - frame.left, y - frame.top) == scene.covers(x, y)
-  claim if scene.covers(x, y) or scene.shades(x, y) { frame.surrounds(x, y) }
-
-  prove holds(frame, scene, Pixel { x, y })
-}
-
-proof fn painted_right(
-  scene: Scene,
-  frame: Frame,
-  samples: [List<Sample>],
-  palette: Palette,
-  sprite: Sprite,
-  x: Int,
-  y: Int,
-) {
-  require holds_all(frame, scene), are_sampled(samples, scene, frame)
-  require is_painted(sprite.picture, samples, frame.width, palette)
-  require sprite.anchor_x == -frame.left, sprite.anchor_y == -frame.top
-  claim belongs(sprite.shows(x, y), scene, palette, x, y)
-
-  sampled_right(scene, frame, samples, x, y)
-  sampled_right(scene, frame, samples, x - 1, y)
-  sampled_right(scene, frame, samples, x + 1, y)
-  sampled_right(scene, frame, samples, x, y - 1)
-  sampled_right(scene, frame, samples, x, y + 1)
 }
