@@ -42,21 +42,52 @@ pub fn Model.new(
     if result.encloses(cell) { result.cube(cell) == cube_at(cell) }
   }
 
-  cubes = List.filled_by(height * depth * width, at => {
-    row = at / width
-    cube_at(Vector { x: at % width, y: row % depth, z: row / depth })
-  })
+  var cubes = List<Material?>()
+  for z in 0..height {
+    invariant cubes.size == z * depth * width
+    invariant every at, cube in cubes { cube == cube_at(cell_of(at, width, depth)) }
+
+    for y in 0..depth {
+      invariant cubes.size == (z * depth + y) * width
+      invariant every at, cube in cubes { cube == cube_at(cell_of(at, width, depth)) }
+
+      for x in 0..width {
+        invariant cubes.size == (z * depth + y) * width + x
+        invariant every at, cube in cubes { cube == cube_at(cell_of(at, width, depth)) }
+
+        proof finds_cell(Vector { x, y, z }, width, depth, height)
+        cubes.push(cube_at(Vector { x, y, z }))
+      }
+    }
+  }
 
   prove every cell: Vector {
     if 0 <= cell.x < width and 0 <= cell.y < depth and 0 <= cell.z < height {
       cubes[(cell.z * depth + cell.y) * width + cell.x] == cube_at(cell)
     }
   } by {
-    splits(cell.z, cell.y, height, depth)
-    splits(cell.z * depth + cell.y, cell.x, height * depth, width)
+    finds_cell(cell, width, depth, height)
   }
 
   Model { width, depth, height, cubes }
+}
+
+// The cell whose cube is at this place in the list.
+spec fn cell_of(at: Size, width: Size, depth: Size) -> Vector {
+  opaque
+  if width == 0 or depth == 0 { return Vector { x: 0, y: 0, z: 0 } }
+  Vector { x: at % width, y: at / width % depth, z: at / width / depth }
+}
+
+proof fn finds_cell(cell: Vector, width: Size, depth: Size, height: Size) {
+  require 0 <= cell.x < width, 0 <= cell.y < depth, 0 <= cell.z < height
+
+  spec at = (cell.z * depth + cell.y) * width + cell.x
+  claim 0 <= at < height * depth * width
+  claim if at <= 1 << 56 { cell_of(at, width, depth) == cell }
+
+  splits(cell.z, cell.y, height, depth)
+  splits(cell.z * depth + cell.y, cell.x, height * depth, width)
 }
 
 // A place in a grid gives back the row and the column that it was made from.
