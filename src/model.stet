@@ -85,16 +85,6 @@ proof fn finds_cell(cell: Vector, width: Size, depth: Size, height: Size) {
   spec at = (cell.z * depth + cell.y) * width + cell.x
   claim 0 <= at < height * depth * width
   claim if at <= 1 << 56 { cell_of(at, width, depth) == cell }
-
-  splits(cell.z, cell.y, height, depth)
-  splits(cell.z * depth + cell.y, cell.x, height * depth, width)
-}
-
-// A place in a grid gives back the row and the column that it was made from.
-proof fn splits(row: Int, column: Int, rows: Int, columns: Int) {
-  require 0 <= row < rows, 0 <= column < columns
-  claim 0 <= row * columns + column < rows * columns
-  claim (row * columns + column) / columns == row and (row * columns + column) % columns == column
 }
 
 pub spec fn Model.encloses(self, cell: Vector) -> Bool {

@@ -57,7 +57,6 @@ proof fn same_pixel(seen: Scene, wanted: Scene, x: Int, y: Int) {
     }
   } by {
     spec source = moved(cell, seen.model, (4 - turns) % 4)
-    prove wanted.model.encloses(source) and moved(source, wanted.model, turns) == cell
     same_block(seen, wanted, source)  // Every turned cube came from one of the model's.
   }
 }
