@@ -6,6 +6,10 @@ import ./camera { Scale }
 import ./catalog { Catalog, Mistake }
 import ./formats
 
+// A mistake in the models leaves the last sheet alone.
+claim before save(_, _, _) { read_catalog returned _ }
+claim never uses files except [files.read, save]
+
 // Draws block models from eight directions, and packs the views into one sprite sheet.
 data Options {
   files: Files,      // the materials and models, read in order
@@ -65,6 +69,7 @@ fn index_in(folder: Path) -> Path { "{folder}/sheet.json" }
 // The old index goes first and the new one comes last. So wherever this is cut short, an index
 // that's there describes the sheets beside it.
 fn save(folder: Path, outputs: Outputs, inputs: [cli.File]) {
+  claim never uses files except [io.is_same_file, io.make_folders, io.lock, io.remove, io.save]
   claim before io.remove(_, _) { io.lock returned _ }
   claim before io.save(_, _, _) {
     any io.remove(path, is_durable) returned _ { path == index_in(folder) and is_durable }
@@ -98,10 +103,6 @@ fn save(folder: Path, outputs: Outputs, inputs: [cli.File]) {
 }
 
 fn run(options: Options) {
-  // A mistake in the models leaves the last sheet alone.
-  claim before save(_, _, _) { read_catalog returned _ }
-  claim never uses files except [files.read, save]
-
   outputs = make_outputs(read_catalog(options.files), options.scale)
   save(options.out.path(), outputs, options.files) catch io.Error(e) { fail not_saved("{e}") }
 }
