@@ -171,6 +171,16 @@ test "a post in the middle stays still while an arm swings around it" {
   expect places_of(9, lopsided) == places_of(9, alone)
 }
 
+test "a turning post doesn't jump sideways when its sides run through the middles of pixels" {
+  // Twice the distance from the anchor to the middle of each view.
+  offsets = Facing.all.map(facing => {
+    post = view_of("a;a", 5, facing)
+    post.picture.width - 2 * post.anchor_x
+  })
+
+  expect offsets == List.filled(8, offsets[0])
+}
+
 type Side = Int where 1 <= it <= 4
 type Place = Int where 0 <= it <= 3
 type SmallScale = Int where 1 <= it <= 7
