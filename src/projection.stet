@@ -81,7 +81,7 @@ pub spec fn Block.shades(self, x: Int, y: Int) -> Bool {
   }
 }
 
-// These two say what the artist would notice first, in case the shapes above were wrong.
+// These say what the artist would notice first, in case the shapes above were wrong.
 
 // No cube is too small to be seen. The pixel that its middle falls in is never clear.
 pub proof fn no_cube_vanishes(scene: Scene, cell: Vector) {
@@ -97,4 +97,29 @@ pub proof fn no_cube_vanishes(scene: Scene, cell: Vector) {
 pub proof fn middle_stays_still(scene: Scene, cell: Vector) {
   require 2 * cell.x + 1 == scene.model.width, 2 * cell.y + 1 == scene.model.depth
   claim scene.block(cell).right == 0 and scene.block(cell).away == 0
+}
+
+// The row of pixels through the cube's middle runs from `first` to `last`.
+spec fn Block.runs(self, first: Int, last: Int) -> Bool {
+  y = (-@away - 2 * @level * @rise).floor_div(32)
+  not @covers(first - 1, y) and @covers(first, y) and @covers(last, y) and not @covers(last + 1, y)
+}
+
+// How far that row is to the right of where the cube really is.
+spec fn Block.drift(self, first: Int, last: Int) -> Int { 8 * (first + last + 1) - @right }
+
+// Rounding to pixels never makes a cube jump a whole pixel sideways between two facings.
+pub proof fn no_cube_jumps(
+  scene: Scene,
+  facing: Facing,
+  cell: Vector,
+  a: (Int, Int),
+  b: (Int, Int),
+) {
+  spec before = scene.block(cell)
+  spec after = Scene { ..scene, facing }.block(cell)
+
+  require before.runs(a.0, a.1), after.runs(b.0, b.1)
+
+  claim (after.drift(b.0, b.1) - before.drift(a.0, a.1)).abs() < 16
 }
