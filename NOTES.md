@@ -21,7 +21,7 @@
 - The camera looks down at about 30 degrees, with no perspective. Edges are rounded to suit the pixel
   grid, which changes a model's width by under 7% between a straight view and a diagonal one.
 - A cube gets a pixel if it covers that pixel's middle. A middle that's exactly on an edge goes to
-  one side, so a view can sit half a pixel off its anchor.
+  the same side in every facing, so a view can sit half a pixel right of its anchor, or above it.
 - The sun is high, on the viewer's left and in front, and stays there as a model turns.
 - A crevice reaches a third of a cube from an inside corner, so at scales 1 and 2 few pixels get one.
 - An outline is one pixel wide. It lies on the far side of a silhouette, or of a jump in depth as

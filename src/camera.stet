@@ -135,7 +135,8 @@ pub fn Camera.ground_at(self, x: Int, y: Int) -> Vector {
 
   (across, away) = (2 * x + 1, -(2 * y + 1))  // In half pixels.
   @pivot.plus(match @angle {
-    :straight => Vector { x: across, y: 2 * away, z: 0 }.times(128)
+    // A diagonal ray between two cubes meets the left one. The 1 makes a straight ray do so too.
+    :straight => Vector { x: 128 * across - 1, y: 256 * away, z: 0 }
     :diagonal => Vector { x: 2 * away + across, y: 2 * away - across, z: 0 }.times(256)
   })
 }

@@ -26,7 +26,8 @@ test "the four pixels around the anchor are centered on the middle of the model"
   angle: Angle,
 ) {
   camera = camera_for(width, depth, scale, angle)
-  twice_the_middle = Vector { x: width, y: depth, z: 0 }.times(camera.units)
+  tie_breaks = Vector { x: if angle == :straight { -2 } else { 0 }, y: 0, z: 0 }
+  twice_the_middle = Vector { x: width, y: depth, z: 0 }.times(camera.units).plus(tie_breaks)
   expect camera.ground_at(0, 0).plus(camera.ground_at(-1, -1)) == twice_the_middle
   expect camera.ground_at(-1, 0).plus(camera.ground_at(0, -1)) == twice_the_middle
 }

@@ -62,7 +62,7 @@ pub spec fn Block.covers(self, x: Int, y: Int) -> Bool {
       and is_within(down + across, 2 * @rise + 2 * @edge)
       and is_within(down - across, 2 * @rise + 2 * @edge)
   } else {
-    is_within(across, @edge) and is_within(down, 2 * @rise + @edge)
+    is_within(-across, @edge) and is_within(down, 2 * @rise + @edge)
   }
 }
 
@@ -75,8 +75,8 @@ pub spec fn Block.shades(self, x: Int, y: Int) -> Bool {
   if @is_diagonal {
     is_within(back - across, 18 * @edge) and is_within(back + across, 18 * @edge + 2 * fall)
   } else {
-    is_within(across - back, 18 * @edge)
-      and is_within(across, 9 * @edge + fall)
+    is_within(back - across, 18 * @edge)
+      and is_within(-across, 9 * @edge + fall)
       and is_within(back, 9 * @edge + fall)
   }
 }

@@ -122,7 +122,7 @@ proof fn bounds_span_reach(
 spec fn Camera.sees_ground(self, x: Int, y: Int, point: Vector) -> Bool {
   (across, away) = (2 * x + 1, -(2 * y + 1))
   point.z == 0 and match @angle {
-    :straight => point.x == @pivot.x + 128 * across and point.y == @pivot.y + 256 * away
+    :straight => point.x == @pivot.x + 128 * across - 1 and point.y == @pivot.y + 256 * away
     :diagonal => point.x == @pivot.x + 256 * (2 * away + across)
       and point.y == @pivot.y + 256 * (2 * away - across)
   }
@@ -155,7 +155,7 @@ proof fn is_under_cube(camera: Camera, model: Model, cell: Vector, x: Int, y: In
   require camera.is_aimed_at(model),
     camera.sees_ground(x, y, point),
     camera.sunward(point).starts_in(cell)
-  claim camera.scene(model).block(cell).covers(x, y - 1) by { cases camera.angle }
+  claim camera.scene(model).block(cell).covers(x, y - 1) by { cases camera.scale }
 }
 
 spec fn Camera.aims(self, ray: Ray, ground: Vector, steps_back: Int) -> Bool {
