@@ -36,3 +36,10 @@ expect_text err 'no such file or folder'
 
 expect_exit 0 "$PROGRAM" --help
 expect_text out usage
+
+# Saving through links mustn't leave their folder with new sheets and an old index.
+expect_exit 0 "$PROGRAM" cube.txt --out linked/assets
+cp -R linked/assets before
+for name in sheet.svg sheet.ppm sheet.json; do ln -s "assets/$name" "linked/$name"; done
+expect_exit 3 "$PROGRAM" cube.txt --out linked --scale 8
+diff -r before linked/assets
