@@ -1,8 +1,10 @@
 // These tests run the real main on a simulated machine.
+import file_details
 import json
 import server/scenarios {
   CommandResult, check_concurrent, read_file, read_file_bytes, run_command, write_file,
 }
+import system { FakeDisk }
 
 fn with_tool(scene: fn()) {
   files: [(Str, [u8])] = [
@@ -99,4 +101,44 @@ test "whatever fails, an index describes the sheets beside it" with scenarios {
     expect run_command("shades bar -o out -s 1") == CommandResult {}
     expect saved_files() == wanted
   })
+}
+
+// What an output's name may be before a save.
+type Occupant = nothing | file | hard_link | link_to_assets | link_to_ppm
+
+fn outputs_of(run: Str) -> Outputs {
+  Outputs { svg: "{run} svg", ppm: concat(["{run} ppm"]), index: "{run} json" }
+}
+
+fn texts_in(folder: Path) -> List<Text> {
+  ["svg", "ppm", "json"].map(kind => io.read_text("{folder}/sheet.{kind}") catch e { "{e}" })
+}
+
+test "whatever has the outputs' names, no folder gets a mix of two runs"
+    with Fs, Disk, FileInfo, FileControl = FakeDisk.new() {
+  save("out/assets", outputs_of("old"), [])
+  kinds: [Literal] = ["svg", "ppm", "json"]
+  var has_link = false
+  for kind in kinds {
+    path: Path = "out/sheet.{kind}"
+    occupant = each(Occupant.all)
+    if occupant is :link_to_assets | :link_to_ppm { has_link = true }
+    match occupant {
+      :nothing => {}
+      :file => io.save(path, "old {kind}")
+      :hard_link => file_details.make_hard_link("out/assets/sheet.{kind}", path)
+      :link_to_assets => file_details.make_symlink("assets/sheet.{kind}", path)
+      :link_to_ppm => file_details.make_symlink("sheet.ppm", path)
+    }
+  }
+
+  before = texts_in("out")
+  var wanted: List<Text> = ["new svg", "new ppm", "new json"]
+  save("out", outputs_of("new"), []) catch _ {
+    expect has_link
+    wanted = before
+  }
+
+  expect texts_in("out") == wanted
+  expect texts_in("out/assets") == ["old svg", "old ppm", "old json"]
 }
