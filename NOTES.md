@@ -36,4 +36,6 @@
 - A layer is repeated at most 1000 times. Otherwise only memory limits a model's size.
 - A row that's just `layer`, `model`, `material` or `shadow` is read as that word, and not as cubes.
 - A model with no cubes is a mistake, and so is a run with no models. Only the first mistake is shown.
+- A save is refused, and changes nothing, if one of its three files is a symbolic link. The folder
+  itself may be one.
 - A save that's cut short may leave sheets with no index. Running the command again mends that.

@@ -1,5 +1,6 @@
 // sprites FILE... --out FOLDER [--scale N]
 import cli
+import file_details
 import io
 import ./atlas
 import ./camera { Scale }
@@ -69,7 +70,7 @@ fn index_in(folder: Path) -> Path { "{folder}/sheet.json" }
 // The old index goes first and the new one comes last. So wherever this is cut short, an index
 // that's there describes the sheets beside it.
 fn save(folder: Path, outputs: Outputs, inputs: [cli.File]) {
-  claim never uses files except [io.is_same_file, io.make_folders, io.lock, io.remove, io.save]
+  claim never uses files except [files.read, io.make_folders, io.lock, io.remove, io.save]
   claim before io.remove(_, _) { io.lock returned _ }
   claim before io.save(_, _, _) {
     any io.remove(path, is_durable) returned _ { path == index_in(folder) and is_durable }
@@ -87,6 +88,11 @@ fn save(folder: Path, outputs: Outputs, inputs: [cli.File]) {
   claim if succeeds { io.save.calls.size == 3 and io.save never failed }
 
   for output in [svg_in(folder), ppm_in(folder), index_in(folder)] {
+    // A sheet that's saved through a link could land beside some other index.
+    if file_details.metadata(output, follow: false)?.kind == :link {
+      fail not_saved("{output} is a link. Give --out the folder that has the real file")
+    }
+
     for input in inputs {
       if io.is_same_file(input.path(), output) {
         fail bad_command("{input.text()} is an input, and would be overwritten")

@@ -43,3 +43,8 @@ cp -R linked/assets before
 for name in sheet.svg sheet.ppm sheet.json; do ln -s "assets/$name" "linked/$name"; done
 expect_exit 3 "$PROGRAM" cube.txt --out linked --scale 8
 diff -r before linked/assets
+expect_text err 'linked/sheet.svg is a link'
+
+ln -s linked/assets shortcut
+expect_exit 0 "$PROGRAM" cube.txt --out shortcut --scale 8
+expect_text linked/assets/sheet.json '"scale": 8'
