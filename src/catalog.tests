@@ -73,6 +73,11 @@ test "a file from a Windows editor reads the same" {
   expect catalog_of("\u{feff}" + sample.replace("\n", "\r\n")) == catalog_of(sample)
 }
 
+test "a comment ends at a lone carriage return" {
+  catalog = catalog_of("material w 000001\n// Crates\rmodel crate\rlayer\rw\r")
+  expect catalog.models.keys() == ["crate"]
+}
+
 test "a later file uses earlier materials, but can't continue a model" {
   var catalog = catalog_of(sample)
   catalog.read("model third\nlayer\nW")
