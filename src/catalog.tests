@@ -78,6 +78,15 @@ test "a comment ends at a lone carriage return" {
   expect catalog.models.keys() == ["crate"]
 }
 
+test "any mix of line endings gives the same models, and the same line for a mistake" (seed: u32) {
+  var rng = random.new(seed)
+
+  // The space keeps a CR apart from the LF of an empty line.
+  text = sample.lines().map(line => "{line} " + ["\n", "\r\n", "\r"][rng.below(3)]).join("")
+  expect catalog_of(text) == catalog_of(sample)
+  expect catalog_of("{text}q") fails Mistake { line: 16, column: 1, problem: :unknown_letter }
+}
+
 test "a later file uses earlier materials, but can't continue a model" {
   var catalog = catalog_of(sample)
   catalog.read("model third\nlayer\nW")
