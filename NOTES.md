@@ -32,6 +32,8 @@
 - `ppm_key` is #ff00ff, or the next color down that isn't a supplied shade.
 - A material is one letter from a to z or A to Z, and has to be given above its first use, in that
   file or an earlier one. A letter, a model's name or the shadow can't be given twice.
+- A file is UTF-8, and its lines end in LF, CR LF or CR. Any other encoding is refused as a file that
+  can't be read, with no line number.
 - A color is six hex digits, and its # is optional. A model's name is one word.
 - A layer is repeated at most 1000 times. Otherwise only memory limits a model's size.
 - A row that's just `layer`, `model`, `material` or `shadow` is read as that word, and not as cubes.

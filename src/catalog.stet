@@ -38,7 +38,7 @@ type Draft { line: Int, name: Text, layers: List<Layer> = [] }
 // Adds one file. It may use the materials of earlier files, but can't continue their models.
 pub fn Catalog.read(edit self, text: Str) {
   var draft: Draft? = none
-  for index, whole_line in text.trim_prefix("\u{feff}").lines() {
+  for index, whole_line in text.replace("\r\n", "\n").replace("\r", "\n").lines() {
     line = index + 1
     (content, _comment) = whole_line.cut_text("//")
     words = content.words().list()

@@ -151,5 +151,7 @@ test "damaged text is either read, or refused with one of its lines" (at: u16, m
     "{sample[..cut]}"
   }
 
-  _ = catalog_of(text) catch mistake { expect 1 <= mistake.line <= text.lines().size }
+  _ = catalog_of(text) catch mistake {
+    expect 1 <= mistake.line <= text.lines().size + text.count("\r")
+  }
 }
