@@ -11,6 +11,12 @@ test "an SVG has a path for each color" {
     """
 }
 
+test "a busy sheet's SVG has no path over libxml2's limit of ten million bytes" {
+  rows = List.filled_by(1200, y => List.filled_by(1200, x => Color.of(-((x + y) % 2))))
+  longest = svg(Picture { width: 1200, rows }).lines().map(line => line.size).max() else 0
+  expect longest < 10_000_000
+}
+
 test "a PPM has the key color where it's clear" {
   sheet = Picture { width: 3, rows: [[0x010203, none, 0]] }
   expect ppm(sheet, 0xff00fe) == concat(["P6\n3 1\n255\n", [1, 2, 3, 255, 0, 254, 0, 0, 0]])
