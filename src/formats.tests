@@ -1,3 +1,4 @@
+import random
 import ./packing { Place }
 import ./sketches { picture_of }
 
@@ -15,6 +16,34 @@ test "a busy sheet's SVG has no path over libxml2's limit of ten million bytes" 
   rows = List.filled_by(1200, y => List.filled_by(1200, x => Color.of(-((x + y) % 2))))
   longest = svg(Picture { width: 1200, rows }).lines().map(line => line.size).max() else 0
   expect longest < 10_000_000
+}
+
+// Paints one of an SVG's paths, whose rectangles look like M4 7h2v1h-2z.
+fn Picture.fill(edit self, path: Str) {
+  [_, fill, _, outline, _] = path.split('\'').list() else panic("not a path")
+  color = Color(fill[1..].parse_digits(16) else panic("not a color"))
+  for rectangle in outline.trim_suffix("z").split('z') {
+    numbers = rectangle.split_in(ascii_set("Mhv ")).filter_map(word => word.to_int())
+    [left, y, width, 1, back] = numbers else panic("not a rectangle")
+    expect back == -width
+    for x in left..left + width { @rows[y][x] = color }
+  }
+}
+
+test "an SVG of any shape has every pixel, in paths short enough for libxml2" (seed: u32) {
+  var rng = random.new(seed)
+  width = 1 << rng.below(16)
+  rows =
+    List.filled_by((1 << 15) / width, _ => List.filled_by(width, _ => Color.of(rng.below(3) - 1)))
+  sheet = Picture { width, rows }
+
+  var shown = Picture.clear(width, sheet.height())
+  for path in svg(sheet).lines().filter(line => line.starts_with("<path")) {
+    expect path.size <= 32_000  // libxml2 can lose its place among paths of 160,000 bytes.
+    shown.fill(path)
+  }
+
+  expect shown == sheet
 }
 
 test "a PPM has the key color where it's clear" {
