@@ -8,14 +8,19 @@ import ./picture { Color, Picture }
 
 fn hex(color: Color) -> Text { "#{Int(color).hex(6)}" }
 
-// There's one path for each color, made of that color's runs of pixels. Clear pixels aren't drawn.
+// Many editors read SVG with libxml2, which gives up on a large file if its paths are long.
+const full_path_bytes = 16_000
+
+// Each path has one color, and is made of that color's runs of pixels. Clear pixels aren't drawn.
 pub fn svg(sheet: Picture) -> Text {
-  var runs = Map<Color, Text>()
+  var runs = Map<Color, List<Text>>()
   for y, row in sheet.rows {
     var x = 0
     for run in row.chunks_by(pixel => pixel) {
       if run[0] is some(color) {
-        runs.get_or_insert(color, "").add("M{x} {y}h{run.size}v1h-{run.size}z")
+        edit outlines = runs.get_or_insert(color, [])
+        if outlines.last() is not some(last) or last.size >= full_path_bytes { outlines.push("") }
+        outlines[outlines.size - 1].add("M{x} {y}h{run.size}v1h-{run.size}z")
       }
 
       x += run.size
@@ -23,7 +28,9 @@ pub fn svg(sheet: Picture) -> Text {
   }
 
   var paths = List<Html>()
-  for color, outline in runs { paths.push("<path fill='{hex(color)}' d='{outline}'/>\n") }
+  for color, outlines in runs {
+    for outline in outlines { paths.push("<path fill='{hex(color)}' d='{outline}'/>\n") }
+  }
 
   // Without crispEdges, a zoomed sheet would have blended colors that nobody supplied.
   (width, height) = (sheet.width, sheet.height())
