@@ -204,3 +204,9 @@ test "air around a model, or above it, moves and cuts nothing" (
   expect tight.picture == loose.picture
   if tight.picture.width > 0 { expect tight == loose }
 }
+
+test "a mast with no ground shadow is drawn on a narrow picture" {
+  mast = Model(1, 1, 100, _ => 'a')
+  palette = Palette { ramps: Map.of_pairs([('a', [0])]) }
+  expect photograph(mast, Camera(mast, 4, :straight), palette).picture.width <= 7
+}
