@@ -210,3 +210,19 @@ test "a mast with no ground shadow is drawn on a narrow picture" {
   palette = Palette { ramps: Map.of_pairs([('a', [0])]) }
   expect photograph(mast, Camera(mast, 4, :straight), palette).picture.width <= 7
 }
+
+type Height = Int where 1 <= it <= 30
+
+test "a solid model is drawn on little more than the pixels that are kept" (
+  size: (Side, Side, Height),
+  scale: SmallScale,
+  angle: Angle,
+  ground_shadow: Color?,
+) {
+  palette = Palette { ramps: Map.of_pairs([('a', [0])]), ground_shadow }
+  model = Model(size.0, size.1, size.2, _ => 'a')
+  drawn = photograph(model, Camera(model, scale, angle), palette)
+  kept = drawn.trimmed()
+  expect drawn.picture.width <= kept.picture.width + 4
+  expect drawn.picture.height() <= kept.picture.height() + 4
+}
