@@ -170,27 +170,27 @@ pub spec fn Frame.surrounds(self, x: Int, y: Int) -> Bool {
   @left < x < @left + @width - 1 and @top < y < @top + @height - 1
 }
 
-// The pixels that the model's box and its shadow cover, and one more all around for the outline.
-pub fn Camera.frame(self) -> Frame {
+// The pixels that the model's box and any shadow cover, and one more all around for the outline.
+pub fn Camera.frame(self, has_shadow: Bool) -> Frame {
   claim every model: Model, pixel: Pixel {
-    if @is_aimed_at(model)
-        and (@scene(model).covers(pixel.x, pixel.y) or @scene(model).shades(pixel.x, pixel.y)) {
+    if @is_aimed_at(model) and @scene(model).marks(pixel.x, pixel.y, has_shadow) {
       result.surrounds(pixel.x, pixel.y)
     }
   } by {
-    spanning_surrounds(result, self, model, pixel.x, pixel.y)
+    spanning_surrounds(result, self, model, has_shadow, pixel.x, pixel.y)
   }
 
-  shadow_reach = Vector { ..@sun, z: 0 }.times(-@corner.z).over(@sun.z)
+  casting_height = if has_shadow { @corner.z } else { 0 }
+  shadow_reach = Vector { ..@sun, z: 0 }.times(-casting_height).over(@sun.z)
   base = @base_moved_by(Vector { x: 0, y: 0, z: 0 })
   lid = @base_moved_by(Vector { x: 0, y: 0, z: @corner.z })
   shadow = @base_moved_by(shadow_reach)
   Bounds { left, top, right, bottom } = base.joined(lid).joined(shadow)
   frame = Frame { left: left - 1, top: top - 1, width: right - left + 3, height: bottom - top + 3 }
   prove every model: Model {
-    if @is_aimed_at(model) { frame.spans(@reach(model)) }
+    if @is_aimed_at(model) { frame.spans(@reach(model, has_shadow)) }
   } by {
-    bounds_span_reach(self, model, shadow_reach, base, lid, shadow)
+    bounds_span_reach(self, model, has_shadow, shadow_reach, base, lid, shadow)
   }
 
   frame

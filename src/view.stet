@@ -72,14 +72,15 @@ fn photograph(model: Model, camera: Camera, palette: Palette) -> Sprite {
   claim palette.covers(result.picture)
   claim portrays(result, camera.scene(model), palette)
 
-  frame = camera.frame()
+  has_shadow = palette.ground_shadow is not none
+  frame = camera.frame(has_shadow)
   samples = List.filled_by(frame.height, y => {
     List.filled_by(frame.width, x => sample(model, camera, frame.left + x, frame.top + y))
   })
 
   picture = paint(samples, frame.width, camera.depth_jump(), palette)
   sprite = Sprite { picture, anchor_x: -frame.left, anchor_y: -frame.top }
-  prove holds_all(frame, camera.scene(model))
+  prove holds_all(frame, camera.scene(model), has_shadow)
   prove are_sampled(samples, camera.scene(model), frame)
   prove every x: Int, y: Int {
     belongs(sprite.shows(x, y), camera.scene(model), palette, x, y)

@@ -10,6 +10,10 @@ printf 'model mast\nlayer x1000\na\n' > mast
 # A thousand sides of two pixels, a top of one, and the outline.
 grep -q '"height": 2003' mast.out/sheet.json
 
+head -n 1 shades > no_shadow
+"$PROGRAM" no_shadow mast --out mast.out --scale 32
+grep -q '"height": 28018' mast.out/sheet.json
+
 "$PROGRAM" "$(dirname "$0")/../examples/warehouse.txt" --out warehouse.out --scale 32
 test "$(grep -c '"facing"' warehouse.out/sheet.json)" = 32
 

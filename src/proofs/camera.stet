@@ -7,11 +7,12 @@ part of camera
 // How far a model's box and its shadow go from the anchor, in ninths of the units of a Block.
 spec data Reach { left: Int, right: Int, lid: Int, shadow: Int, down: Int }
 
-spec fn Camera.reach(self, model: Model) -> Reach {
+spec fn Camera.reach(self, model: Model, has_shadow: Bool) -> Reach {
   block = @scene(model).block(Vector { x: 0, y: 0, z: 0 })
   (width, depth) = (9 * block.edge * model.width, 9 * block.edge * model.depth)
   (across, back) = if block.is_diagonal { (width + depth, width + depth) } else { (width, depth) }
-  shadow = 2 * block.edge * model.height * if block.is_diagonal { 7 } else { 5 }
+  casting_layers = if has_shadow { model.height } else { 0 }
+  shadow = 2 * block.edge * casting_layers * if block.is_diagonal { 7 } else { 5 }
   lid = 36 * block.rise * model.height
   Reach { left: across, right: across + shadow, lid: back + lid, shadow: back + shadow, down: back }
 }
@@ -30,23 +31,32 @@ spec fn Frame.spans(self, reach: Reach) -> Bool {
 
 proof fn stays_in_reach(camera: Camera, model: Model, cell: Vector, x: Int, y: Int) {
   require model.encloses(cell)
-  claim if camera.scene(model).block(cell).covers(x, y) { camera.reach(model).has(x, y) } by {
+  claim if camera.scene(model).block(cell).covers(x, y) {
+    camera.reach(model, false).has(x, y)
+  } by {
     cases camera.scale
   }
 
-  claim if camera.scene(model).block(cell).shades(x, y) { camera.reach(model).has(x, y) }
+  claim if camera.scene(model).block(cell).shades(x, y) { camera.reach(model, true).has(x, y) }
 }
 
-proof fn spanning_surrounds(frame: Frame, camera: Camera, model: Model, x: Int, y: Int) {
-  require frame.spans(camera.reach(model))
-  require camera.scene(model).covers(x, y) or camera.scene(model).shades(x, y)
+proof fn spanning_surrounds(
+  frame: Frame,
+  camera: Camera,
+  model: Model,
+  has_shadow: Bool,
+  x: Int,
+  y: Int,
+) {
+  require frame.spans(camera.reach(model, has_shadow))
+  require camera.scene(model).marks(x, y, has_shadow)
   claim frame.surrounds(x, y)
 
   scene = camera.scene(model)
   prove every cell: Vector {
     if model.cube(cell) is not none
-        and (scene.block(cell).covers(x, y) or scene.block(cell).shades(x, y)) {
-      camera.reach(model).has(x, y)
+        and (scene.block(cell).covers(x, y) or (has_shadow and scene.block(cell).shades(x, y))) {
+      camera.reach(model, has_shadow).has(x, y)
     }
   } by {
     stays_in_reach(camera, model, cell, x, y)
@@ -104,18 +114,22 @@ spec fn Camera.bounds_base(self, offset: Vector, layers: Int, bounds: Bounds) ->
 proof fn bounds_span_reach(
   camera: Camera,
   model: Model,
+  has_shadow: Bool,
   fall: Vector,
   base: Bounds,
   lid: Bounds,
   shadow: Bounds,
 ) {
+  spec casting_height = if has_shadow { camera.corner.z } else { 0 }
+
   require camera.is_aimed_at(model)
-  require fall.x == (-camera.sun.x * camera.corner.z).floor_div(9),
-    fall.y == (-camera.sun.y * camera.corner.z).floor_div(9)
+  require fall.x == (-camera.sun.x * casting_height).floor_div(9),
+    fall.y == (-camera.sun.y * casting_height).floor_div(9)
   require camera.bounds_base(Vector { x: 0, y: 0, z: 0 }, 0, base)
   require camera.bounds_base(Vector { x: 0, y: 0, z: camera.corner.z }, model.height, lid)
   require camera.bounds_base(fall, 0, shadow)
-  claim camera.reach(model).is_spanned_by(base, lid, shadow)
+
+  claim camera.reach(model, has_shadow).is_spanned_by(base, lid, shadow)
 }
 
 // A pixel's two rays, from the viewer and to the sun, meet at this point on the ground.

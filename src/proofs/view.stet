@@ -120,11 +120,10 @@ spec fn are_sampled(samples: [List<Sample>], scene: Scene, frame: Frame) -> Bool
   }
 }
 
-spec fn holds_all(frame: Frame, scene: Scene) -> Bool {
-  every pixel: Pixel { holds(frame, scene, pixel) }
+spec fn holds_all(frame: Frame, scene: Scene, has_shadow: Bool) -> Bool {
+  every pixel: Pixel { holds(frame, scene, has_shadow, pixel) }
 }
 
-spec fn holds(frame: Frame, scene: Scene, pixel: Pixel) -> Bool {
-  frame.surrounds(pixel.x, pixel.y)
-    or not (scene.covers(pixel.x, pixel.y) or scene.shades(pixel.x, pixel.y))
+spec fn holds(frame: Frame, scene: Scene, has_shadow: Bool, pixel: Pixel) -> Bool {
+  frame.surrounds(pixel.x, pixel.y) or not scene.marks(pixel.x, pixel.y, has_shadow)
 }
