@@ -120,9 +120,12 @@ spec fn Index.describes(self, atlas: Atlas) -> Bool {
 }
 
 pub fn index(atlas: Atlas, scale: Scale, key: Color) -> Text {
-  // A game that reads this JSON gets every entry as it was.
+  // A game that reads this JSON gets every entry as it was, and the key.
   claim any found: Index {
-    json.means(result, found) and found.describes(atlas) and found.scale == scale
+    json.means(result, found)
+      and found.describes(atlas)
+      and found.scale == scale
+      and found.ppm_key == hex(key)
   }
 
   views = atlas.entries.map(entry => IndexedView {

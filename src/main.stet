@@ -38,6 +38,7 @@ fn describe(file: cli.File, mistake: Mistake) -> Text {
 
 fn read_catalog(files: [cli.File]) -> Catalog {
   claim if succeeds { Catalog.read never failed and io.read_text never failed }
+  claim if succeeds { Catalog.read.calls.size == files.size }
 
   var catalog = Catalog {}
   for file in files {
