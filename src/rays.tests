@@ -15,6 +15,12 @@ test "a ray stops at the first face that it meets" {
   expect trace(model, ray(vector(50, 120, 900), vector(0, 0, -1))) is none
 }
 
+test "a hit is where the ray crosses the face, however long its direction is" {
+  model = model_with([vector(1, 1, 1)])
+  expect trace(model, ray(vector(50, -100, 250), vector(1, 2, -1).times(each(1..=120))))?.point
+    == vector(150, 99, 150)
+}
+
 test "a ray can't slip between two cubes that share an edge" {
   model = model_with([vector(1, 0, 0), vector(0, 1, 0)])
   expect trace(model, ray(vector(50, 50, 90), vector(5, 5, -1))) is not none

@@ -115,6 +115,12 @@ test "a drop behind an edge is outlined, but a step up and a change of material 
   expect profile_of("a b") == "700999996"
 }
 
+test "at every scale, a drop of one cube is outlined and a narrow groove isn't" {
+  (layers, inner_outlines) = each(("a a a a a a;. . . . . a", 1), ("a a . a a", 0))
+  picture = view_of(layers, each(1..=32), :south).picture
+  expect picture.rows.count(row => row[1] == 7) == 2 + inner_outlines
+}
+
 test "from a corner, both back edges of a block are outlined in its own darkest shade" {
   expect sketch_of(view_of("aaa aaa aaa;... ... b..", 6, :south_east).picture) == """
     ............77............
