@@ -7,6 +7,16 @@
 - **What is a clear pixel in a PPM,** which has no transparency? It's a key color that no visible
   pixel has, and the index names it.
 - **Which ground point is the anchor?** The middle of the typed grid, under its bottom layer.
+- **Should a sheet have a largest size?** It has none. With a ground shadow, a post of 200 cubes at
+  scale 32 takes 3 GB, and one of 1000 is killed for lack of memory, with no message. The last sheet
+  is left alone. A limit such as 16,384 pixels a side would refuse it, but also some that work now.
+- **Should a failed save keep the last index?** After a full disk or a crash, there may be sheets
+  with no index until the command is run again. Writing all three files aside first would make that
+  rarer, and take twice the space.
+- **Should a ramp of more than five shades be a mistake?** It's accepted, and only its darkest shade
+  and its four lightest are used.
+- **Should a row that spells `layer` be a mistake?** It's read as the word, so it can split a layer
+  in two with no warning. That takes a model five wide, with the materials l, a, y, e and r.
 
 ## Rules that must always hold
 1. Every visible pixel is one of the shades that I supplied.
@@ -26,8 +36,7 @@
 - A crevice reaches a third of a cube from an inside corner, so at scales 1 and 2 few pixels get one.
 - An outline is one pixel wide. It lies on the far side of a silhouette, or of a jump in depth as
   large as a drop of one cube, and has the nearer material's darkest shade.
-- A ramp that runs out of steps stays at its darkest. Only a ramp's darkest shade and its four
-  lightest are used.
+- A ramp that runs out of steps stays at its darkest.
 - Views that share a place may have different anchors, and an anchor may lie outside its view.
 - `ppm_key` is #ff00ff, or the next color down that isn't a supplied shade.
 - A material is one letter from a to z or A to Z, and has to be given above its first use, in that
@@ -40,4 +49,4 @@
 - A model with no cubes is a mistake, and so is a run with no models. Only the first mistake is shown.
 - A save is refused, and changes nothing, if one of its three files is a symbolic link. The folder
   itself may be one.
-- A save that's cut short may leave sheets with no index. Running the command again mends that.
+- A save keeps the sheets' permissions, but the index gets those of a new file.

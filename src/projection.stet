@@ -87,7 +87,7 @@ pub spec fn Block.shades(self, x: Int, y: Int) -> Bool {
 
 // These say what the artist would notice first, in case the shapes above were wrong.
 
-// No cube is too small to be seen. The pixel that its middle falls in is never clear.
+// The pixel that a cube's middle falls in is never clear, though it may show another cube.
 pub proof fn no_cube_vanishes(scene: Scene, cell: Vector) {
   require scene.model.cube(cell) is not none
 

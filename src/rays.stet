@@ -1,5 +1,5 @@
 // Steps a ray through a model, a cell at a time. It's all in whole numbers, so that rounding can't
-// roughen an edge or make two sides of a symmetric model differ.
+// roughen an edge or make two views of a symmetric model differ.
 part proofs/rays
 
 import ./model { Model, Vector }
