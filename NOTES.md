@@ -1,22 +1,9 @@
 # Notes
 
 ## Open questions about the spec
-- **Do shadows fall on the ground too?** A ground shadow needs a color, and every visible pixel has
-  to be a supplied shade. So a model always shadows itself, and shadows the ground only if a
-  `shadow` line supplies that color.
-- **What is a clear pixel in a PPM,** which has no transparency? It's a key color that no visible
-  pixel has, and the index names it.
-- **Which ground point is the anchor?** The middle of the typed grid, under its bottom layer.
-- **Should a sheet have a largest size?** It has none. With a ground shadow, a post of 200 cubes at
-  scale 32 takes 3 GB, and one of 1000 is killed for lack of memory, with no message. The last sheet
-  is left alone. A limit such as 16,384 pixels a side would refuse it, but also some that work now.
-- **Should a failed save keep the last index?** After a full disk or a crash, there may be sheets
-  with no index until the command is run again. Writing all three files aside first would make that
-  rarer, and take twice the space.
-- **Should a ramp of more than five shades be a mistake?** It's accepted, and only its darkest shade
-  and its four lightest are used.
-- **Should a row that spells `layer` be a mistake?** It's read as the word, so it can split a layer
-  in two with no warning. That takes a model five wide, with the materials l, a, y, e and r.
+- **What should `--show` print when a built row spells `layer`, `model`, `material` or `shadow`?** On
+  the smallest grid, that row would be read back as the word, which breaks rule 8. So that frame
+  alone is printed with one more column of air on each side, which changes no pixel or anchor.
 
 ## Rules that must always hold
 1. Every visible pixel is one of the shades that I supplied.
@@ -26,6 +13,10 @@
 5. Each view's anchor marks the same ground point, so my model doesn't jump as it turns.
 6. I never get an index beside a sheet that it doesn't describe.
 7. A typing mistake is reported with its line, and leaves my last sheet alone.
+8. Each frame of a built model gets exactly the pixels and anchors that its `--show` text would get.
+9. Sliding a piece, or adding another after the rest, never makes the rest of my model jump, in any
+   facing.
+10. Input that worked before there were parts gives the same three files, byte for byte.
 
 ## Other rules
 - The camera looks down at about 30 degrees, with no perspective. Edges are rounded to suit the pixel
@@ -40,13 +31,23 @@
 - Views that share a place may have different anchors, and an anchor may lie outside its view.
 - `ppm_key` is #ff00ff, or the next color down that isn't a supplied shade.
 - A material is one letter from a to z or A to Z, and has to be given above its first use, in that
-  file or an earlier one. A letter, a model's name or the shadow can't be given twice.
+  file or an earlier one. A letter, a name or the shadow can't be given twice.
 - A file is UTF-8, and its lines end in LF, CR LF or CR. Any other encoding is refused as a file that
   can't be read, with no line number.
-- A color is six hex digits, and its # is optional. A model's name is one word.
-- A layer is repeated at most 1000 times. Otherwise only memory limits a model's size.
+- A color is six hex digits, and its # is optional. A model's or part's name is one word.
+- A layer is repeated at most 1000 times. Otherwise only memory limits a typed grid or a sheet, and
+  a run that uses it up may be killed with no message. The last sheet is left alone.
+- The limit of 128 is on the cubes that a put brings. Air, bases and the host's typed cubes may reach
+  further. A put in a part is measured from the part's anchor, and again wherever the part is put.
+- A number in `at` is digits, with or without a minus sign.
+- A range such as `3..3` gives one frame, numbered 0, and so can't be mixed with a longer range.
+- Layers of only air may give a base to a model that has puts.
+- In `paint`, both letters of a pair need shades above that line. Two letters may get the same paint.
+- `--show` prints no materials and no repeats. It takes a whole model or part, and not `NAME.0`.
 - A row that's just `layer`, `model`, `material` or `shadow` is read as that word, and not as cubes.
-- A model with no cubes is a mistake, and so is a run with no models. Only the first mistake is shown.
+- A model or part with no cubes is a mistake, and so is drawing with no models. Only the first
+  mistake is shown.
+- A save that fails or is cut short may leave sheets with no index, until the command is run again.
 - A save is refused, and changes nothing, if one of its three files is a symbolic link. The folder
   itself may be one.
 - A save keeps the sheets' permissions, but the index gets those of a new file.
