@@ -1,4 +1,5 @@
 // sprites FILE... --out FOLDER [--scale N]
+// sprites FILE... --show NAME
 import cli
 import file_details
 import io
@@ -6,6 +7,7 @@ import ./atlas
 import ./camera { Scale }
 import ./catalog { Catalog, Mistake }
 import ./formats
+import ./listing
 
 // A mistake in the models leaves the last sheet alone.
 claim before save(_, _, _) { read_catalog returned _ }
@@ -14,14 +16,15 @@ claim never uses files except [files.read, save]
 // Draws block models from eight directions, and packs the views into one sprite sheet.
 data Options {
   files: Files,      // the materials and models, read in order
-  out: cli.File,     // the folder for sheet.svg, sheet.ppm and their index, sheet.json
+  out: cli.File?,    // the folder for sheet.svg, sheet.ppm and their index, sheet.json
+  show: Text?,       // print this model or part as layers, and save nothing
   scale: Scale = 4,  // how many pixels wide a cube is
-}
+} where (out is none) != (show is none), "give either --out or --show"
 
 type Files = List<cli.File> where it.size > 0
 
 Options is cli.Cli {
-  files as "FILE", out as "-o --out FOLDER", scale as "-s --scale"
+  files as "FILE", out as "-o --out FOLDER", show as "--show NAME", scale as "-s --scale"
 }
 
 data Stop { exit_code: u8, message: Text }
@@ -46,13 +49,13 @@ fn read_catalog(files: [cli.File]) -> Catalog {
     catalog.read(text) catch mistake { fail bad_models(describe(file, mistake)) }
   }
 
-  if catalog.models.is_empty() { fail bad_models("sprites: there are no models to draw") }
   catalog
 }
 
 data Outputs { svg: Text, ppm: List<u8>, index: Text }
 
 fn make_outputs(catalog: Catalog, scale: Scale) -> Outputs {
+  if catalog.models.is_empty() { fail bad_models("sprites: there are no models to draw") }
   key = formats.key_color(catalog.palette) else fail bad_models(
     "sprites: every color is a shade, so none is left for a PPM's clear pixels"
   )
@@ -109,9 +112,20 @@ fn save(folder: Path, outputs: Outputs, inputs: [cli.File]) {
   io.save(index_in(folder), outputs.index)
 }
 
+fn show(catalog: Catalog, name: Str) {
+  model = catalog.models.get(name) else fail bad_command("there's no model named {name}")
+  io.write_stdout(listing.typed(name, model)) catch e { fail not_saved("{e}") }
+}
+
 fn run(options: Options) {
-  outputs = make_outputs(read_catalog(options.files), options.scale)
-  save(options.out.path(), outputs, options.files) catch io.Error(e) { fail not_saved("{e}") }
+  claim if options.show is not none { save never called }
+
+  catalog = read_catalog(options.files)
+  if options.show is some(name) { show(catalog, name) }
+  if options.out is some(folder) {
+    outputs = make_outputs(catalog, options.scale)
+    save(folder.path(), outputs, options.files) catch io.Error(e) { fail not_saved("{e}") }
+  }
 }
 
 fn main() -> u8 {

@@ -55,6 +55,27 @@ test "a wrong command line" with scenarios {
   with_tool(() => { expect run_command(arguments).exit_code == 2 })
 }
 
+test "--show prints a model" with scenarios {
+  with_tool(() => {
+    expect run_command("shades cube bar --show bar")
+      == CommandResult { stdout: "model bar\nlayer\naa\n" }
+  })
+}
+
+test "a refused --show prints and saves nothing" with scenarios {
+  (arguments, exit_code) = each(
+    ("cube --show bar", 2),
+    ("cube --show cube -o out", 2),
+    ("--show cube", 2),
+    ("bar typo --show bar", 1),
+  )
+  with_tool(() => {
+    outcome = run_command("shades {arguments}")
+    expect outcome.exit_code == exit_code and outcome.stdout == ""
+    expect saved_files() == [none, none, none]
+  })
+}
+
 test "an input is never overwritten" with scenarios {
   name = each("sheet.svg", "sheet.ppm", "sheet.json")
   inputs = each("shades {name}", "shades {name} bar")
