@@ -23,6 +23,8 @@ pub fn Vector.over(self, divisor: Int) -> Vector {
   Vector { x: @x.floor_div(divisor), y: @y.floor_div(divisor), z: @z.floor_div(divisor) }
 }
 
+pub data Cube { cell: Vector, material: Material }
+
 pub type Model {
   pub readonly width: Size,
   pub readonly depth: Size,
@@ -98,6 +100,25 @@ pub fn Model.cube(self, cell: Vector) -> Material? {
 
   is_inside = 0 <= cell.x < @width and 0 <= cell.y < @depth and 0 <= cell.z < @height
   if is_inside { @cubes[(cell.z * @depth + cell.y) * @width + cell.x] } else { none }
+}
+
+pub fn Model.set(edit self, cell: Vector, material: Material) {
+  require 0 <= cell.x < @width, 0 <= cell.y < @depth, 0 <= cell.z < @height
+
+  @cubes[(cell.z * @depth + cell.y) * @width + cell.x] = material
+}
+
+// Each cell that isn't air, with its material.
+pub fn Model.cube_list(self) -> List<Cube> {
+  var found = List<Cube>()
+  for at, cube in @cubes {
+    if cube is some(material) {
+      cell = Vector { x: at % @width, y: at / @width % @depth, z: at / @width / @depth }
+      found.push(Cube { cell, material })
+    }
+  }
+
+  found
 }
 
 // Turns the model a quarter turn about its middle, so that its front faces right.
