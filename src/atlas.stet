@@ -29,15 +29,15 @@ pub fn build(catalog: Catalog, scale: Scale) -> Atlas {
       and leads_to(
         entry,
         result.sheet,
-        view.draw(catalog.models[entry.model], catalog.palette, scale, entry.facing),
+        view.draw(catalog.models[entry.model].grid, catalog.palette, scale, entry.facing),
       )
   }
 
   // Views that match pixel for pixel share a place, and any others are kept apart.
   claim every a in result.entries {
     every b in result.entries {
-      if view.draw(catalog.models[a.model], catalog.palette, scale, a.facing).picture
-          == view.draw(catalog.models[b.model], catalog.palette, scale, b.facing).picture {
+      if view.draw(catalog.models[a.model].grid, catalog.palette, scale, a.facing).picture
+          == view.draw(catalog.models[b.model].grid, catalog.palette, scale, b.facing).picture {
         a.place == b.place
       } else {
         are_apart(a.place, b.place)
@@ -60,13 +60,13 @@ fn draw_all(catalog: Catalog, scale: Scale) -> List<View> {
     catalog.palette.covers(drawn.sprite.picture)
       and catalog.models.has(drawn.model)
       and drawn.sprite
-        == view.draw(catalog.models[drawn.model], catalog.palette, scale, drawn.facing)
+        == view.draw(catalog.models[drawn.model].grid, catalog.palette, scale, drawn.facing)
   }
 
   names = catalog.models.keys()
   wanted = List.filled_by(8 * names.size, at => (names[at / 8], Facing.all[at % 8]))
   parallel.map(wanted, ((name, facing)) => {
-    sprite = view.draw(catalog.models[name], catalog.palette, scale, facing)
+    sprite = view.draw(catalog.models[name].grid, catalog.palette, scale, facing)
     View { model: name, facing, sprite }
   })
 }

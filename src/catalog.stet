@@ -1,18 +1,21 @@
 // Reads the text that the artist types. README.md describes the format.
-import ./model { Model }
+import ./model { Model, Vector }
 import ./palette { Material, Palette, Ramp }
 import ./picture { Color }
+import ./pose { Heading, Paint, Placement, Pose }
 
 pub table Problem | message: Str {
-  unknown_line    | "expected material, shadow, model, layer, or a row with no spaces in it"
+  unknown_line    | "expected material, shadow, model, part, layer, put, or a row with no spaces in it"
   bad_material    | "expected material, one letter, and its shades from darkest to lightest"
   bad_shadow      | "expected shadow and one color"
   bad_color       | "a color is six hex digits, as in #a0522d"
   bad_model       | "expected model and a name of one word"
+  bad_part        | "expected part and a name of one word"
   bad_layer       | "expected layer, or a repeat from layer x1 to layer x1000"
   second_material | "this letter already has its shades"
   second_shadow   | "the shadow already has its color"
   second_model    | "there's already a model with this name"
+  second_part     | "there's already a part with this name"
   stray_layer     | "a layer has to come after a model line"
   stray_row       | "a row has to come after a layer line"
   bad_cell        | "a row holds only letters, and dots for air"
@@ -21,19 +24,40 @@ pub table Problem | message: Str {
   uneven_layer    | "this layer doesn't have as many rows as the model's first layer"
   empty_layer     | "this layer has no rows"
   empty_model     | "this model has no cubes"
+  bad_put         | "expected put NAME [facing south|east|north|west] [at X Y Z] [paint a=b ...]"
+  stray_put       | "a put has to come after a model or part line"
+  after_put       | "layers and rows have to come before the first put"
+  unknown_name    | "no model or part with this name is finished above"
+  below_ground    | "Z can't be negative"
+  unknown_paint   | "no material line above gives shades for a letter in this paint"
+  second_paint    | "a letter is painted twice"
+  too_far         | "this puts a cube more than 128 cubes from the anchor"
 }
 
 pub data Mistake { line: Int, column: Int? = none, problem: Problem }
 
 // Everything that has been read so far. The models are in the order that they were typed.
-pub data Catalog { palette: Palette = Palette {}, models: Map<Text, Model> = Map() }
+pub data Catalog {
+  palette: Palette = Palette {},
+  models: Map<Text, Pose> = Map(),
+  parts: Map<Text, Pose> = Map(),
+}
+
+// Parts and models share one set of names.
+pub fn Catalog.find(self, name: Str) -> read Pose? { @models.get(name) else @parts.get(name) }
 
 type Repeat = Int where 1 <= it <= 1000
 type Row = List<Material?>
 type Layer { line: Int, repeat: Repeat, rows: List<Row> = [] }
 
-// A model that is still being read.
-type Draft { line: Int, name: Text, layers: List<Layer> = [] }
+// A model or part that is still being read.
+type Draft {
+  line: Int,
+  name: Text,
+  is_part: Bool,
+  layers: List<Layer> = [],
+  built: Pose? = none,  // From the first put on, this has the layers and the puts so far.
+}
 
 // Adds one file. It may use the materials of earlier files, but can't continue their models.
 pub fn Catalog.read(edit self, text: Str) {
@@ -46,14 +70,21 @@ pub fn Catalog.read(edit self, text: Str) {
       [] => {}
       ["material", ..] => @add_material(line, words[1..])
       ["shadow", ..] => @set_shadow(line, words[1..])
-      ["model", ..] => {
-        if draft is some(finished) { @add_model(finished) }
-        [_, name] = words else fail Mistake { line, problem: :bad_model }
-        if @models.has(name) { fail Mistake { line, problem: :second_model } }
-        draft = Draft { line, name }
+      // A line that's only `part` or `put` is a row.
+      ["model", ..] | ["part", _, ..] => {
+        if draft.take() is some(finished) { @add_draft(finished) }
+        draft = @start_draft(line, words)
+      }
+      ["put", name, ..] => {
+        edit open = draft else fail Mistake { line, problem: :stray_put }
+        open.close_layers()
+        placement = parse_placement(line, words[2..], @palette)
+        piece = @find(name) else fail Mistake { line, problem: :unknown_name }
+        open.put(line, piece, placement)
       }
       ["layer", ..] => {
         edit open = draft else fail Mistake { line, problem: :stray_layer }
+        if open.built is not none { fail Mistake { line, problem: :after_put } }
         repeat = parse_repeat(words[1..]) else fail Mistake { line, problem: :bad_layer }
         open.layers.push(Layer { line, repeat })
       }
@@ -65,7 +96,16 @@ pub fn Catalog.read(edit self, text: Str) {
     }
   }
 
-  if draft is some(finished) { @add_model(finished) }
+  if draft is some(finished) { @add_draft(finished) }
+}
+
+fn Catalog.start_draft(self, line: Int, words: [Str]) -> Draft {
+  is_part = words[0] == "part"
+  [_, name] = words
+    else fail Mistake { line, problem: if is_part { :bad_part } else { :bad_model } }
+  if @models.has(name) { fail Mistake { line, problem: :second_model } }
+  if @parts.has(name) { fail Mistake { line, problem: :second_part } }
+  Draft { line, name, is_part }
 }
 
 fn Catalog.add_material(edit self, line: Int, words: [Str]) {
@@ -96,8 +136,61 @@ fn parse_repeat(words: [Str]) -> Repeat? {
   }
 }
 
+// Reads the clauses that follow a put's name.
+fn parse_placement(line: Int, clauses: [Str], palette: Palette) -> Placement {
+  malformed = Mistake { line, problem: :bad_put }
+  var rest = clauses, facing = Heading.south, at = Vector { x: 0, y: 0, z: 0 }
+  if rest is ["facing", word, ..] {
+    facing = Heading.from_name(word) else fail malformed
+    rest = rest[2..]
+  }
+
+  if rest is ["at", x, y, z, ..] {
+    at = Vector { x: parse_offset(line, x), y: parse_offset(line, y), z: parse_offset(line, z) }
+    rest = rest[4..]
+  }
+
+  if at.z < 0 { fail Mistake { line, problem: :below_ground } }
+  match rest {
+    [] => Placement { facing, at, paint: Map() }
+    ["paint", _, ..] => Placement { facing, at, paint: parse_paint(line, rest[1..], palette) }
+    else => fail malformed
+  }
+}
+
+fn parse_offset(line: Int, word: Str) -> Int {
+  digits = word.trim_prefix("-")
+  if digits.is_empty() or not digits.bytes.all(mark => mark.is_digit()) {
+    fail Mistake { line, problem: :bad_put }
+  }
+
+  // No grid is long enough to reach back from further than a Size.
+  too_far = Mistake { line, problem: :too_far }
+  distance = Size.of(digits.to_int() else fail too_far) else fail too_far
+  if word.starts_with("-") { -distance } else { distance }
+}
+
+fn parse_paint(line: Int, pairs: [Str], palette: Palette) -> Paint {
+  var paint: Paint = Map()
+  for pair in pairs {
+    [left, '=', right] = pair.bytes else fail Mistake { line, problem: :bad_put }
+    from = parse_paint_letter(line, left, palette)
+    if paint.has(from) { fail Mistake { line, problem: :second_paint } }
+    paint[from] = parse_paint_letter(line, right, palette)
+  }
+
+  paint
+}
+
+fn parse_paint_letter(line: Int, mark: u8, palette: Palette) -> Material {
+  material = Material.of(mark) else fail Mistake { line, problem: :bad_put }
+  if not palette.ramps.has(material) { fail Mistake { line, problem: :unknown_paint } }
+  material
+}
+
 // `content` still has its indentation, so that a mistake's column is the one in the editor.
 fn Draft.add_row(edit self, line: Int, content: Str, palette: Palette) {
+  if @built is not none { fail Mistake { line, problem: :after_put } }
   if @layers.is_empty() { fail Mistake { line, problem: :stray_row } }
   indent = content.size - content.trim_start().size
   var row = List<Material?>()
@@ -119,23 +212,39 @@ fn Draft.add_row(edit self, line: Int, content: Str, palette: Palette) {
   @layers[@layers.size - 1].rows.push(row)
 }
 
-fn Catalog.add_model(edit self, draft: Draft) {
+// The layers end at the first put, or else with the draft.
+fn Draft.close_layers(edit self) {
+  if @layers.is_empty() or @built is not none { return }
   var stack = List<Size>()  // Which layer is at each height.
-  for at, layer in draft.layers {
+  for at, layer in @layers {
     if layer.rows.is_empty() { fail Mistake { line: layer.line, problem: :empty_layer } }
-    if layer.rows.size != draft.layers[0].rows.size {
+    if layer.rows.size != @layers[0].rows.size {
       fail Mistake { line: layer.line, problem: :uneven_layer }
     }
 
     stack.grow_by(layer.repeat, at)
   }
 
-  has_cubes = draft.layers.any(layer => layer.rows.any(row => row.any(cell => cell is not none)))
+  // A layer is typed as it's seen from above, so its last row is the front.
+  bottom = @layers[0].rows
+  @built = Pose(Model(bottom[0].size, bottom.size, stack.size, cell => {
+    @layers[stack[cell.z]].rows[bottom.size - 1 - cell.y][cell.x]
+  }))
+}
+
+fn Draft.put(edit self, line: Int, piece: Pose, placement: Placement) {
+  var host = @built.take() else piece.turned_base(placement.facing)
+  host.put(piece, placement) catch _ { fail Mistake { line, problem: :too_far } }
+  @built = host
+}
+
+fn Catalog.add_draft(edit self, take draft: Draft) {
+  // Every put brings a cube.
+  has_cubes = draft.built is not none
+    or draft.layers.any(layer => layer.rows.any(row => row.any(cell => cell is not none)))
+  draft.close_layers()
   if not has_cubes { fail Mistake { line: draft.line, problem: :empty_model } }
 
-  // A layer is typed as it's seen from above, so its last row is the front.
-  bottom = draft.layers[0].rows
-  @models[draft.name] = Model(bottom[0].size, bottom.size, stack.size, cell => {
-    draft.layers[stack[cell.z]].rows[bottom.size - 1 - cell.y][cell.x]
-  })
+  edit finished = if draft.is_part { @parts } else { @models }
+  finished[draft.name] = draft.built.take() else panic("cubes come from a layer or a put")
 }

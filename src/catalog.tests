@@ -34,7 +34,7 @@ test "shades are read in order" {
 test "layers are stacked from the bottom, and the last row is the front" {
   models = catalog_of(sample).models
   expect models.keys() == ["step", "dot"]
-  step = models["step"]
+  step = models["step"].grid
   expect (step.width, step.depth, step.height) == (3, 2, 3)
   expect List.filled_by(3, z => step.cube(Vector { x: 0, y: 1, z })) == ['W', 'W', none]
   expect List.filled_by(3, z => step.cube(Vector { x: 2, y: 1, z })) == [none, none, 'W']
@@ -59,7 +59,7 @@ test "a model is read back cube for cube" (width: Side, depth: Side, layers: Typ
     return
   }
 
-  model = catalog_of(text).models["m"]
+  model = catalog_of(text).models["m"].grid
   expect (model.width, model.depth, model.height) == (width, depth, stack.size)
   for z, rows in stack {
     for y, row in rows {
@@ -92,6 +92,7 @@ test "a later file uses earlier materials, but can't continue a model" {
   catalog.read("model third\nlayer\nW")
   expect catalog.models.keys() == ["step", "dot", "third"]
   expect catalog.read("layer\nW") fails Mistake { line: 1, problem: :stray_layer, .. }
+  expect catalog.read("put dot") fails Mistake { line: 1, problem: :stray_put, .. }
 }
 
 // Reads these lines, separated by semicolons, after a first line that gives shades for w.
@@ -129,6 +130,81 @@ test "mistakes in models" {
   expect mistake_in("model a;layer;layer;w") == (3, :empty_layer)
   expect mistake_in("model a") == (2, :empty_model)
   expect mistake_in("model a;layer;..;model b") == (2, :empty_model)
+}
+
+test "mistakes in parts" {
+  expect mistake_in("part a b") == (2, :bad_part)
+  expect mistake_in("part a;layer;w;{each("part", "model")} a") == (5, :second_part)
+  expect mistake_in("model a;layer;w;part a") == (5, :second_model)
+  expect mistake_in(each("part a", "part a;layer;.")) == (2, :empty_model)
+}
+
+// These lines start at line 6, in a model that can put the part p.
+fn mistake_in_host(lines: Str) -> (Int, Problem)? { mistake_in("part p;layer;w;model m;{lines}") }
+
+test "a malformed put" {
+  clauses = each(
+    "p",
+    "facing",
+    "facing up",
+    "facing south_east",
+    "facing east facing east",
+    "at",
+    "at 0 0",
+    "at 0 0 0 0",
+    "at x 0 0",
+    "at 0 - 0",
+    "at --1 0 0",
+    "at +1 0 0",
+    "at 0 0 1.5",
+    "paint",
+    "paint w",
+    "paint w=",
+    "paint w=.",
+    "paint ww=w",
+    "paint w-w",
+    "paint w=é",
+    "at 0 0 0 facing east",
+    "paint w=w at 0 0 0",
+  )
+  expect mistake_in_host("put p {clauses}") == (6, :bad_put)
+}
+
+test "mistakes in puts" {
+  expect mistake_in("put p") == (2, :stray_put)
+  expect mistake_in_host(each("put m", "put q;part q;layer;w")) == (6, :unknown_name)
+  expect mistake_in_host("put p at 0 0 -1") == (6, :below_ground)
+  expect mistake_in_host("put p paint {each("w=q", "q=w")};material q 000001")
+    == (6, :unknown_paint)
+  expect mistake_in_host("put p paint w=w w=w") == (6, :second_paint)
+  late = each("layer", "w", "put", "part")
+  expect mistake_in_host("put p;{late}") == (7, :after_put)
+  expect mistake_in_host("layer;w;put p;{late}") == (9, :after_put)
+}
+
+test "a mistake in the layers comes before one in a put" {
+  expect mistake_in_host("layer;put q") == (6, :empty_layer)
+  expect mistake_in_host("layer;w;layer;w;w;put p at") == (8, :uneven_layer)
+}
+
+test "a put of any size that goes too far is a mistake" {
+  far = each("129", "72057594037927936", "9223372036854775807", "99999999999999999999")
+  at = each("{far} 0 0", "0 -{far} 0", "0 0 {far}")
+  expect mistake_in_host("put p at {at}") == (6, :too_far)
+}
+
+test "the limit is only on the cubes that a put brings" {
+  expect mistake_in_host("layer x200;w;put p") is none
+  expect mistake_in_host("layer;w;layer x200;.;model n;put m at 0 0 127") is none
+  expect mistake_in_host("layer;{".".repeat(300)}w;model n;put m at -23 0 0") is none
+  expect mistake_in_host("layer;{".".repeat(300)}w;model n;put m at -22 0 0") == (9, :too_far)
+}
+
+test "a line that's only put or part is a row, and any word can be a name" {
+  shades = "aprtu".bytes.map(letter => "material {Char(letter)} 000001").join(";")
+  expect mistake_in("{shades};model m;layer;{each("put", "part", " put // row")}") is none
+  name = each("put", "part", "at", "facing", "paint")
+  expect mistake_in("part {name};layer;w;model m;put {name} at 1 0 0") is none
 }
 
 test "a layer is repeated from 1 to 1000 times" {

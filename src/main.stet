@@ -113,8 +113,8 @@ fn save(folder: Path, outputs: Outputs, inputs: [cli.File]) {
 }
 
 fn show(catalog: Catalog, name: Str) {
-  model = catalog.models.get(name) else fail bad_command("there's no model named {name}")
-  io.write_stdout(listing.typed(name, model)) catch e { fail not_saved("{e}") }
+  model = catalog.find(name) else fail bad_command("there's no model or part named {name}")
+  io.write_stdout(listing.typed(name, model.grid)) catch e { fail not_saved("{e}") }
 }
 
 fn run(options: Options) {

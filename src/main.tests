@@ -11,6 +11,7 @@ fn with_tool(scene: fn()) {
     ("shades", "material a #102030 #405060 #708090\n"),
     ("cube", "model cube\nlayer\na\n"),
     ("bar", "model bar\nlayer\naa\n"),
+    ("part", "part dot\nlayer\na\n"),
     ("typo", "model cube\nlayer\n aq\n"),
   ]
   scenarios.run(main, autostart: false, files: files, scene)
@@ -36,6 +37,7 @@ table Refusal | arguments: Str   | exit_code: u8 | message: Str {
   typo        | "shades typo"    | 1             | "typo:3:3: no material line above gives shades for this letter"
   twice       | "shades bar bar" | 1             | "bar:1: there's already a model with this name"
   no_models   | "shades"         | 1             | "sprites: there are no models to draw"
+  only_parts  | "shades part"    | 1             | "sprites: there are no models to draw"
   missing     | "shades x"       | 2             | "sprites: \"x\": no such file or folder"
 }
 
@@ -60,6 +62,71 @@ test "--show prints a model" with scenarios {
     expect run_command("shades cube bar --show bar")
       == CommandResult { stdout: "model bar\nlayer\naa\n" }
   })
+}
+
+test "a part can be shown, and gets no views" with scenarios {
+  with_tool(() => {
+    expect run_command("shades part --show dot")
+      == CommandResult { stdout: "model dot\nlayer\na\n" }
+    expect run_command("shades bar -o out") == CommandResult {}
+    wanted = saved_files()
+    expect run_command("shades part bar -o out") == CommandResult {}
+    expect saved_files() == wanted
+  })
+}
+
+// Writes three materials, and then these lines, which semicolons separate.
+fn write_models(name: Str, lines: Str) {
+  write_file(
+    name,
+    "material a 101010;material b 201000;material c 001020;{lines}".replace(";", "\n"),
+  )
+}
+
+fn printed(lines: Str) -> CommandResult { CommandResult { stdout: "{lines};".replace(";", "\n") } }
+
+test "a model is built from the pieces of an earlier file" with scenarios {
+  with_tool(() => {
+    write_models("kit.txt", "part forks;layer;b.b;b.b;model truck;layer;aaa;aaa")
+    write_file("m.txt", "model lift\nput truck\nput forks at 0 -2 1\n")
+    expect run_command("kit.txt m.txt --show lift")
+      == printed("model lift;layer;...;...;aaa;aaa;...;...;layer;...;...;...;...;b.b;b.b")
+  })
+}
+
+fn expect_shown(lines: Str, wanted: Str) {
+  with_tool(() => {
+    write_models("m.txt", lines)
+    expect run_command("m.txt --show m") == printed(wanted)
+  })
+}
+
+test "pieces turn, and the first gives its base to a model with no layers" with scenarios {
+  puts = "put ell facing east;put ell facing west at 0 0 1;put ell facing north at 0 0 2"
+  expect_shown(
+    "part ell;layer;a..;abc;model m;{puts}",
+    "model m;layer;..c.;..b.;.aa.;layer;.aa.;.b..;.c..;layer;....;.cba;...a",
+  )
+}
+
+test "paint swaps letters, a later cube wins, and air erases nothing" with scenarios {
+  puts = "put tag paint a=b b=a;put tag at 2 0 0 paint a=b c=a"
+  expect_shown("part tag;layer;a.b;model m;layer;cccc;layer;....;{puts}", "model m;layer;.bcbcb")
+}
+
+fn expect_mistake(lines: Str, message: Str) {
+  with_tool(() => {
+    write_models("m.txt", lines)
+    expect run_command("m.txt --out out") == CommandResult { exit_code: 1, stderr: "{message}\n" }
+    expect saved_files() == [none, none, none]
+  })
+}
+
+test "a model can't be put into itself" with scenarios {
+  expect_mistake(
+    "model m;layer;a;put m at 1 0 0",
+    "m.txt:7: no model or part with this name is finished above",
+  )
 }
 
 test "a refused --show prints and saves nothing" with scenarios {
