@@ -2,42 +2,60 @@
 import parallel
 import ./camera { Scale }
 import ./catalog { Catalog }
+import ./model { Model }
 import ./packing { Place, are_apart }
 import ./palette { Palette }
 import ./picture { Picture, Sprite }
 import ./sheet
 import ./view { Facing }
 
-data View { model: Text, facing: Facing, sprite: Sprite }
+// A model, or one of its frames if it has any.
+data Subject { model: Text, frame: Int? }
+
+data View { subject: Subject, facing: Facing, sprite: Sprite }
 
 // The anchor is measured from the top left corner of the place.
-pub data Entry { model: Text, facing: Facing, place: Place, anchor_x: Int, anchor_y: Int }
+pub data Entry {
+  model: Text,
+  frame: Int? = none,
+  facing: Facing,
+  place: Place,
+  anchor_x: Int,
+  anchor_y: Int,
+}
 
 pub data Atlas { sheet: Picture, entries: List<Entry> }
 
 pub fn build(catalog: Catalog, scale: Scale) -> Atlas {
   claim catalog.palette.covers(result.sheet)
 
-  // Each model has its eight entries, in the order that it was typed, and there are no others.
-  claim result.entries.size == 8 * catalog.models.size
+  // Each model or frame has its eight entries, in order, and there are no others.
+  claim result.entries.size == 8 * subjects(catalog).size
   claim every at, entry in result.entries {
-    entry.model == catalog.models.keys()[at / 8] and entry.facing == Facing.all[at % 8]
+    entry.model == subjects(catalog)[at / 8].model
+      and entry.frame == subjects(catalog)[at / 8].frame
+      and entry.facing == Facing.all[at % 8]
   }
 
   claim every entry in result.entries {
-    catalog.models.has(entry.model)
+    has_grid(catalog, entry.model, entry.frame)
       and leads_to(
         entry,
         result.sheet,
-        view.draw(catalog.models[entry.model].grid, catalog.palette, scale, entry.facing),
+        view.draw(grid_of(catalog, entry.model, entry.frame), catalog.palette, scale, entry.facing),
       )
   }
 
   // Views that match pixel for pixel share a place, and any others are kept apart.
   claim every a in result.entries {
     every b in result.entries {
-      if view.draw(catalog.models[a.model].grid, catalog.palette, scale, a.facing).picture
-          == view.draw(catalog.models[b.model].grid, catalog.palette, scale, b.facing).picture {
+      if view.draw(grid_of(catalog, a.model, a.frame), catalog.palette, scale, a.facing).picture
+          == view.draw(
+            grid_of(catalog, b.model, b.frame),
+            catalog.palette,
+            scale,
+            b.facing,
+          ).picture {
         a.place == b.place
       } else {
         are_apart(a.place, b.place)
@@ -47,27 +65,53 @@ pub fn build(catalog: Catalog, scale: Scale) -> Atlas {
 
   claim sheet.is_clear_around(result.sheet, result.entries.map(entry => entry.place))
 
-  arrange(draw_all(catalog, scale))
+  arrange(draw_all(catalog, subjects(catalog), scale))
 }
 
-fn draw_all(catalog: Catalog, scale: Scale) -> List<View> {
-  claim result.size == 8 * catalog.models.size
+// The models come in the order that they were typed, and each one's frames from 0 up.
+fn subjects(catalog: Catalog) -> List<Subject> {
+  claim every subject in result { has_grid(catalog, subject.model, subject.frame) }
+
+  catalog.models.keys().flat_map(model => {
+    piece = catalog.models[model]
+    List.filled_by(piece.poses.size, frame => {
+      Subject { model, frame: if piece.has_frames { frame } else { none } }
+    })
+  })
+}
+
+spec fn has_grid(catalog: Catalog, model: Str, frame: Int?) -> Bool {
+  catalog.models.get(model) is some(piece)
+    and (frame is not none) == piece.has_frames
+    and 0 <= (frame else 0) < piece.poses.size
+}
+
+fn grid_of(catalog: Catalog, model: Str, frame: Int?) -> read Model {
+  catalog.models[model].poses[frame else 0].grid
+}
+
+fn draw_all(catalog: Catalog, all: [Subject], scale: Scale) -> List<View> {
+  proved require every subject in all { has_grid(catalog, subject.model, subject.frame) }
+  claim result.size == 8 * all.size
   claim every at, drawn in result {
-    drawn.model == catalog.models.keys()[at / 8] and drawn.facing == Facing.all[at % 8]
+    drawn.subject == all[at / 8] and drawn.facing == Facing.all[at % 8]
   }
 
   claim every drawn in result {
     catalog.palette.covers(drawn.sprite.picture)
-      and catalog.models.has(drawn.model)
-      and drawn.sprite
-        == view.draw(catalog.models[drawn.model].grid, catalog.palette, scale, drawn.facing)
+      and has_grid(catalog, drawn.subject.model, drawn.subject.frame)
+      and drawn.sprite == view.draw(
+        grid_of(catalog, drawn.subject.model, drawn.subject.frame),
+        catalog.palette,
+        scale,
+        drawn.facing,
+      )
   }
 
-  names = catalog.models.keys()
-  wanted = List.filled_by(8 * names.size, at => (names[at / 8], Facing.all[at % 8]))
-  parallel.map(wanted, ((name, facing)) => {
-    sprite = view.draw(catalog.models[name].grid, catalog.palette, scale, facing)
-    View { model: name, facing, sprite }
+  wanted = List.filled_by(8 * all.size, at => (all[at / 8], Facing.all[at % 8]))
+  parallel.map(wanted, ((subject, facing)) => {
+    grid = grid_of(catalog, subject.model, subject.frame)
+    View { subject, facing, sprite: view.draw(grid, catalog.palette, scale, facing) }
   })
 }
 
@@ -81,7 +125,8 @@ spec fn leads_to(entry: Entry, on_sheet: Picture, sprite: Sprite) -> Bool {
 fn arrange(views: [View]) -> Atlas {
   claim result.entries.size == views.size
   claim every i, entry in result.entries {
-    entry.model == views[i].model
+    entry.model == views[i].subject.model
+      and entry.frame == views[i].subject.frame
       and entry.facing == views[i].facing
       and leads_to(entry, result.sheet, views[i].sprite)
   }
@@ -105,9 +150,10 @@ fn arrange(views: [View]) -> Atlas {
 
   packed = sheet.assemble(views.map(drawn => drawn.sprite.picture))
   entries = List.filled_by(views.size, i => {
-    View { model, facing, sprite } = views[i]
+    View { subject, facing, sprite } = views[i]
     Entry {
-      model,
+      model: subject.model,
+      frame: subject.frame,
       facing,
       place: packed.places[i],
       anchor_x: sprite.anchor_x,

@@ -29,3 +29,16 @@ test "views that share a place keep their own anchors" {
   expect left.place == middle.place
   expect (left.anchor_x, left.anchor_y) == (middle.anchor_x + 8, middle.anchor_y)
 }
+
+test "each frame has its eight views in turn, and matching views of any frame share a place" {
+  atlas = atlas_of("part dot;layer;a;model hop;put dot at 0 0 0..2;model still;put dot")
+  expect atlas.entries.size == 32 and place_count(atlas) == 2
+  for at, entry in atlas.entries[..24] {
+    expect entry.model == "hop" and entry.frame == at / 8 and entry.facing == Facing.all[at % 8]
+
+    // A cube is three pixels tall.
+    still = atlas.entries[24 + at % 8]
+    expect still.frame is none
+    expect (entry.anchor_x, entry.anchor_y) == (still.anchor_x, still.anchor_y + 3 * (at / 8))
+  }
+}

@@ -1,8 +1,9 @@
 // Reads the text that the artist types. README.md describes the format.
-import ./model { Model, Vector }
+import ./model { Model }
 import ./palette { Material, Palette, Ramp }
 import ./picture { Color }
-import ./pose { Heading, Paint, Placement, Pose }
+import ./piece { Offset, Piece, Put, UnevenFrames }
+import ./pose { Heading, Paint, TooFar }
 
 pub table Problem | message: Str {
   unknown_line    | "expected material, shadow, model, part, layer, put, or a row with no spaces in it"
@@ -31,6 +32,7 @@ pub table Problem | message: Str {
   below_ground    | "Z can't be negative"
   unknown_paint   | "no material line above gives shades for a letter in this paint"
   second_paint    | "a letter is painted twice"
+  uneven_frames   | "all the ranges and moving pieces in a model need the same number of frames"
   too_far         | "this puts a cube more than 128 cubes from the anchor"
 }
 
@@ -39,12 +41,12 @@ pub data Mistake { line: Int, column: Int? = none, problem: Problem }
 // Everything that has been read so far. The models are in the order that they were typed.
 pub data Catalog {
   palette: Palette = Palette {},
-  models: Map<Text, Pose> = Map(),
-  parts: Map<Text, Pose> = Map(),
+  models: Map<Text, Piece> = Map(),
+  parts: Map<Text, Piece> = Map(),
 }
 
 // Parts and models share one set of names.
-pub fn Catalog.find(self, name: Str) -> read Pose? { @models.get(name) else @parts.get(name) }
+pub fn Catalog.find(self, name: Str) -> read Piece? { @models.get(name) else @parts.get(name) }
 
 type Repeat = Int where 1 <= it <= 1000
 type Row = List<Material?>
@@ -56,7 +58,7 @@ type Draft {
   name: Text,
   is_part: Bool,
   layers: List<Layer> = [],
-  built: Pose? = none,  // From the first put on, this has the layers and the puts so far.
+  built: Piece? = none,  // From the first put on, this has the layers and the puts so far.
 }
 
 // Adds one file. It may use the materials of earlier files, but can't continue their models.
@@ -78,9 +80,9 @@ pub fn Catalog.read(edit self, text: Str) {
       ["put", name, ..] => {
         edit open = draft else fail Mistake { line, problem: :stray_put }
         open.close_layers()
-        placement = parse_placement(line, words[2..], @palette)
+        put = parse_put(line, words[2..], @palette)
         piece = @find(name) else fail Mistake { line, problem: :unknown_name }
-        open.put(line, piece, placement)
+        open.put(line, piece, put)
       }
       ["layer", ..] => {
         edit open = draft else fail Mistake { line, problem: :stray_layer }
@@ -137,28 +139,40 @@ fn parse_repeat(words: [Str]) -> Repeat? {
 }
 
 // Reads the clauses that follow a put's name.
-fn parse_placement(line: Int, clauses: [Str], palette: Palette) -> Placement {
+fn parse_put(line: Int, clauses: [Str], palette: Palette) -> Put {
   malformed = Mistake { line, problem: :bad_put }
-  var rest = clauses, facing = Heading.south, at = Vector { x: 0, y: 0, z: 0 }
+  var put = Put { facing: :south, x: :fixed(0), y: :fixed(0), z: :fixed(0), paint: Map() }
+  var rest = clauses
   if rest is ["facing", word, ..] {
-    facing = Heading.from_name(word) else fail malformed
+    put.facing = Heading.from_name(word) else fail malformed
     rest = rest[2..]
   }
 
   if rest is ["at", x, y, z, ..] {
-    at = Vector { x: parse_offset(line, x), y: parse_offset(line, y), z: parse_offset(line, z) }
+    put.x = parse_offset(line, x)
+    put.y = parse_offset(line, y)
+    put.z = parse_offset(line, z)
+    if put.z.lowest() < 0 { fail Mistake { line, problem: :below_ground } }
     rest = rest[4..]
   }
 
-  if at.z < 0 { fail Mistake { line, problem: :below_ground } }
   match rest {
-    [] => Placement { facing, at, paint: Map() }
-    ["paint", _, ..] => Placement { facing, at, paint: parse_paint(line, rest[1..], palette) }
+    [] => {}
+    ["paint", _, ..] => put.paint = parse_paint(line, rest[1..], palette)
     else => fail malformed
+  }
+
+  put
+}
+
+fn parse_offset(line: Int, word: Str) -> Offset {
+  match word.cut_text("..") {
+    (first, some(last)) => :range(parse_number(line, first), parse_number(line, last))
+    else => :fixed(parse_number(line, word))
   }
 }
 
-fn parse_offset(line: Int, word: Str) -> Int {
+fn parse_number(line: Int, word: Str) -> Int {
   digits = word.trim_prefix("-")
   if digits.is_empty() or not digits.bytes.all(mark => mark.is_digit()) {
     fail Mistake { line, problem: :bad_put }
@@ -227,14 +241,20 @@ fn Draft.close_layers(edit self) {
 
   // A layer is typed as it's seen from above, so its last row is the front.
   bottom = @layers[0].rows
-  @built = Pose(Model(bottom[0].size, bottom.size, stack.size, cell => {
+  @built = Piece(Model(bottom[0].size, bottom.size, stack.size, cell => {
     @layers[stack[cell.z]].rows[bottom.size - 1 - cell.y][cell.x]
   }))
 }
 
-fn Draft.put(edit self, line: Int, piece: Pose, placement: Placement) {
-  var host = @built.take() else piece.turned_base(placement.facing)
-  host.put(piece, placement) catch _ { fail Mistake { line, problem: :too_far } }
+fn Draft.put(edit self, line: Int, piece: Piece, put: Put) {
+  var host = @built.take() else piece.turned_base(put.facing)
+  host.put(piece, put) catch e {
+    match e {
+      TooFar(_) => fail Mistake { line, problem: :too_far }
+      UnevenFrames(_) => fail Mistake { line, problem: :uneven_frames }
+    }
+  }
+
   @built = host
 }
 

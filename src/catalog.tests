@@ -34,7 +34,7 @@ test "shades are read in order" {
 test "layers are stacked from the bottom, and the last row is the front" {
   models = catalog_of(sample).models
   expect models.keys() == ["step", "dot"]
-  step = models["step"].grid
+  step = models["step"].poses[0].grid
   expect (step.width, step.depth, step.height) == (3, 2, 3)
   expect List.filled_by(3, z => step.cube(Vector { x: 0, y: 1, z })) == ['W', 'W', none]
   expect List.filled_by(3, z => step.cube(Vector { x: 2, y: 1, z })) == [none, none, 'W']
@@ -59,7 +59,7 @@ test "a model is read back cube for cube" (width: Side, depth: Side, layers: Typ
     return
   }
 
-  model = catalog_of(text).models["m"].grid
+  model = catalog_of(text).models["m"].poses[0].grid
   expect (model.width, model.depth, model.height) == (width, depth, stack.size)
   for z, rows in stack {
     for y, row in rows {
@@ -180,6 +180,22 @@ test "mistakes in puts" {
   late = each("layer", "w", "put", "part")
   expect mistake_in_host("put p;{late}") == (7, :after_put)
   expect mistake_in_host("layer;w;put p;{late}") == (9, :after_put)
+}
+
+test "mistakes in ranges" {
+  range = each("..", "1..", "..1", "1...2", "1..2..3", "1..=2", "1 .. 2")
+  expect mistake_in_host("put p at 0 0 {range}") == (6, :bad_put)
+  expect mistake_in_host("put p at 0 0 {each("1..-1", "-1..1")}") == (6, :below_ground)
+  far = each("0..128", "128..0", "0..-72057594037927936", "-72057594037927936..72057594037927936")
+  expect mistake_in_host("put p at {far} 0 0") == (6, :too_far)
+}
+
+test "frame counts have to agree" {
+  expect mistake_in_host("put p at {each("0..1 0..2 0", "0 0..1 3..3")}") == (6, :uneven_frames)
+  expect mistake_in_host("put p at 0..0 0 0;put p;put p at 0..1 0 0") == (8, :uneven_frames)
+  expect mistake_in_host("put p at 0..1 0 0;model n;put m at 0 0 0..2") == (8, :uneven_frames)
+  expect mistake_in_host("put p at 0..1 0 0;model n;put p at 0 0 0..2;put m") == (9, :uneven_frames)
+  expect mistake_in_host("put p at 0..1 0 0;model n;put m at 0..-1 4..5 1..0;put p;put m") is none
 }
 
 test "a mistake in the layers comes before one in a put" {

@@ -92,6 +92,7 @@ pub data Index is Json {
 
 pub data IndexedView is Json {
   model: Text,
+  frame: Int?,  // It's left out for a model with no frames.
   facing: Text,
   x: Int,
   y: Int,
@@ -103,6 +104,7 @@ pub data IndexedView is Json {
 
 spec fn IndexedView.records(self, entry: Entry) -> Bool {
   @model == entry.model
+    and @frame == entry.frame
     and @facing == entry.facing.name
     and @x == entry.place.x
     and @y == entry.place.y
@@ -130,6 +132,7 @@ pub fn index(atlas: Atlas, scale: Scale, key: Color) -> Text {
 
   views = atlas.entries.map(entry => IndexedView {
     model: entry.model,
+    frame: entry.frame,
     facing: entry.facing.name,
     x: entry.place.x,
     y: entry.place.y,

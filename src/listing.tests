@@ -4,7 +4,7 @@ import ./catalog { Catalog }
 fn retyped(layers: Str) -> Text {
   var catalog = Catalog {}
   catalog.read("material a 000001\nmaterial b 000002\nmodel m\n" + layers.replace(" ", "\n"))
-  typed("m", catalog.models["m"].grid).lines()[1..].join(" ")
+  typed("m", catalog.models["m"].poses[0].grid).lines()[1..].join(" ")
 }
 
 test "a model is written as it was typed" {

@@ -113,8 +113,11 @@ fn save(folder: Path, outputs: Outputs, inputs: [cli.File]) {
 }
 
 fn show(catalog: Catalog, name: Str) {
-  model = catalog.find(name) else fail bad_command("there's no model or part named {name}")
-  io.write_stdout(listing.typed(name, model.grid)) catch e { fail not_saved("{e}") }
+  piece = catalog.find(name) else fail bad_command("there's no model or part named {name}")
+  for frame, pose in piece.poses {
+    title = if piece.has_frames { "{name}.{frame}" } else { "{name}" }
+    io.write_stdout(listing.typed(title, pose.grid)) catch e { fail not_saved("{e}") }
+  }
 }
 
 fn run(options: Options) {

@@ -114,6 +114,31 @@ test "paint swaps letters, a later cube wins, and air erases nothing" with scena
   expect_shown("part tag;layer;a.b;model m;layer;cccc;layer;....;{puts}", "model m;layer;.bcbcb")
 }
 
+test "a piece brings its frames, and they advance with the put's" with scenarios {
+  parts = "part dot;layer;b;part arm;layer;a;put dot at 0 -1..-2 0"
+  expect_shown(
+    "{parts};model m;put arm facing east at 0 0 1..0 paint b=c",
+    "model m.0;layer;...;layer;.ac;model m.1;layer;..a.c",
+  )
+}
+
+test "a range of one number gives one frame" with scenarios {
+  expect_shown("part dot;layer;a;model m;put dot at 1..1 0 0", "model m.0;layer;..a")
+}
+
+test "puts may reach the limit, and only a model with frames has them in the index" with scenarios {
+  with_tool(() => {
+    sign = "material p 111111;material u 222222;material t 333333;model sign;layer;put"
+    puts = "put dot at 127..128 0 0;put dot at -127 0 127"
+    write_models("m.txt", "part dot;layer;a;{sign};model m;layer;bb;{puts}")
+    expect run_command("m.txt --out out --scale 1") == CommandResult {}
+    text = read_file("out/sheet.json") else panic("no index")
+    views = json.decode<formats.Index>(text).views
+    expect views.chunks(8).map(facings => facings[0].frame) == [none, 0, 1]
+    expect text.count(`"frame"`) == 16
+  })
+}
+
 fn expect_mistake(lines: Str, message: Str) {
   with_tool(() => {
     write_models("m.txt", lines)
@@ -126,6 +151,20 @@ test "a model can't be put into itself" with scenarios {
   expect_mistake(
     "model m;layer;a;put m at 1 0 0",
     "m.txt:7: no model or part with this name is finished above",
+  )
+}
+
+test "a put can't go too far in any frame" with scenarios {
+  expect_mistake(
+    "part dot;layer;a;model m;layer;bb;put dot at 127..129 0 0",
+    "m.txt:10: this puts a cube more than 128 cubes from the anchor",
+  )
+}
+
+test "a put can't make frame counts differ" with scenarios {
+  expect_mistake(
+    "part dot;layer;a;part hop;put dot at 0 0 0..2;model m;put hop;put dot at 1..2 0 0",
+    "m.txt:11: all the ranges and moving pieces in a model need the same number of frames",
   )
 }
 

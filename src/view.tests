@@ -13,7 +13,7 @@ const shades = """
 fn view_of(layers: Str, scale: Scale, facing: Facing, ground_shadow: Color? = none) -> Sprite {
   var catalog = Catalog { palette: Palette { ground_shadow } }
   catalog.read("{shades}\nmodel m\nlayer\n" + layers.replace(";", " layer ").replace(" ", "\n"))
-  draw(catalog.models["m"].grid, catalog.palette, scale, facing)
+  draw(catalog.models["m"].poses[0].grid, catalog.palette, scale, facing)
 }
 
 // Where each pixel of this color is, counted from the anchor.

@@ -1,0 +1,73 @@
+// A model or a part, which either stands still or has a pose for each of its frames.
+import ./model { Model, Vector }
+import ./pose { Heading, Paint, Placement, Pose }
+
+// A put's X, Y or Z. A range runs either way, and includes its ends.
+pub type Offset = fixed(Int) | range(first: Int, last: Int)
+
+pub fn Offset.lowest(self) -> Int {
+  match self {
+    :fixed(value) => value
+    :range(first, last) => min(first, last)
+  }
+}
+
+fn Offset.frame_count(self) -> Int? {
+  if self is :range(first, last) { (last - first).abs() + 1 } else { none }
+}
+
+fn Offset.in_frame(self, frame: Int) -> Int {
+  match self {
+    :fixed(value) => value
+    :range(first, last) => if last < first { first - frame } else { first + frame }
+  }
+}
+
+pub data Put { facing: Heading, x: Offset, y: Offset, z: Offset, paint: Paint }
+
+fn Put.in_frame(self, frame: Int) -> Placement {
+  at = Vector { x: @x.in_frame(frame), y: @y.in_frame(frame), z: @z.in_frame(frame) }
+  Placement { facing: @facing, at, paint: @paint }
+}
+
+pub data UnevenFrames {}
+
+// A range such as 3..3 gives one frame, which isn't the same as having none.
+pub type Piece { pub readonly poses: List<Pose>, pub readonly has_frames: Bool = false }
+  claim @poses.size >= 1 and (@has_frames or @poses.size == 1)
+
+pub fn Piece.new(take grid: Model) -> Piece { Piece { poses: [Pose(grid)] } }
+
+pub fn Piece.turned_base(self, facing: Heading) -> Piece {
+  Piece { poses: [@poses[0].turned_base(facing)] }
+}
+
+fn Piece.frame_count(self) -> Int? {
+  if @has_frames { @poses.size } else { none }
+}
+
+fn Piece.in_frame(self, frame: Int) -> read Pose {
+  @poses[if @has_frames { frame } else { 0 }]
+}
+
+// If this fails, some frames may already have changed.
+pub fn Piece.put(edit self, other: Piece, put: Put) {
+  var count = @frame_count()
+  for brought in [
+    other.frame_count(),
+    put.x.frame_count(),
+    put.y.frame_count(),
+    put.z.frame_count(),
+  ] {
+    count = count else brought
+    if brought is not none and brought != count { fail UnevenFrames {} }
+  }
+
+  @has_frames = count is not none
+  pose_count = count else 1
+  for frame in 0..pose_count {
+    // New frames are made one at a time, so a huge range goes too far before it fills the memory.
+    if @poses.size < pose_count { @poses.push(@poses[frame]) }
+    @poses[frame].put(other.in_frame(frame), put.in_frame(frame))
+  }
+}
