@@ -1,17 +1,24 @@
 // Writes a model as the artist would type it, for --show.
 import ./model { Model, Vector }
 
+// Alone on a line, these are read as words and not as cubes.
+const keywords: [Str] = ["layer", "model", "material", "shadow"]
+
 // It has a layer for each height from the ground to the highest cube.
 pub fn typed(name: Str, model: Model) -> Text {
-  var text = "model {name}\n"
-  var end = text.size
-  for z in 0..model.height {
-    rows = rows_at(model, z)
-    text.add("layer\n{rows.join("\n")}\n")
-    if rows.any(row => not row.trim_chars(".").is_empty()) { end = text.size }
+  var layers = List.filled_by(model.height, z => rows_at(model, z))
+  while layers.last() is some(top) and top.all(row => row.trim_chars(".").is_empty()) {
+    layers.truncate(layers.size - 1)
   }
 
-  text.truncate(end)
+  // Puts can spell a keyword. Air on both sides makes it a row again, and keeps the anchor.
+  air = if layers.any(rows => rows.any(row => keywords.has(row))) { "." } else { "" }
+  var text = "model {name}\n"
+  for rows in layers {
+    text.add("layer\n")
+    for row in rows { text.add("{air}{row}{air}\n") }
+  }
+
   text
 }
 
