@@ -1,3 +1,6 @@
+import ./palette { Palette }
+import ./view { Facing }
+
 fn block(width: Size, depth: Size, material: Material) -> Pose {
   Pose(Model(width, depth, 1, _ => material))
 }
@@ -40,4 +43,26 @@ test "a cube's far side may reach 128 from the anchor, and no further" {
 fn fits(take host: Pose, placement: Placement) -> Bool {
   host.put(block(1, 1, 'b'), placement) catch _ { return false }
   true
+}
+
+type Near = Int where -6 <= it <= 6
+type SmallScale = Int where 1 <= it <= 7
+
+test "a put moves no pixel of the rest of the model" (
+  x: Near,
+  y: Near,
+  z: Near,
+  heading: Heading,
+  scale: SmallScale,
+  facing: Facing,
+) {
+  alone = block(3, 2, 'a')
+  var host = copy alone
+  host.put(block(2, 1, 'b'), placed(x, y, z.abs() + 1, heading))
+  rest = Model(host.grid.width, host.grid.depth, host.grid.height, cell => {
+    if host.grid.cube(cell) == 'a' { 'a' } else { none }
+  })
+
+  palette = Palette { ramps: Map.of_pairs([('a', [0, 1, 2, 3, 4])]), ground_shadow: 9 }
+  expect view.draw(rest, palette, scale, facing) == view.draw(alone.grid, palette, scale, facing)
 }
