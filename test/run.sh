@@ -27,6 +27,9 @@ test "$(head -n 1 made/here/sheet.ppm)" = P6
 expect_exit 0 "$PROGRAM" "$(dirname "$0")/../examples/warehouse.txt" --out made/here
 expect_text made/here/sheet.json '"model": "forklift"'
 
+expect_exit 0 "$PROGRAM" "$(dirname "$0")/../examples/lift.txt" --out made/here
+expect_text made/here/sheet.json '"frame": 5'
+
 printf 'model cube\nlayer\na\n' > typo.txt
 expect_exit 1 "$PROGRAM" typo.txt --out made/here
 expect_text err 'typo.txt:3:1: no material'
