@@ -1,5 +1,5 @@
 #!/bin/sh
-# Runs the built program on the largest repeat, the largest scale and a great many models.
+# Runs the built program on the largest repeat, scale and range, and a great many models and parts.
 set -e
 
 echo 'material a #101010 #606060 #b0b0b0' > shades
@@ -22,3 +22,19 @@ for n in $(seq 1000); do
 done > many
 "$PROGRAM" shades many --out many.out --scale 2
 test "$(grep -c '"facing"' many.out/sheet.json)" = 8000
+
+printf 'part p0\nlayer\na\n' > dot
+printf 'model slide\nlayer\naa\nput p0 at -127..128 0 127\n' > slide
+"$PROGRAM" no_shadow dot slide --out slide.out --scale 1
+test "$(grep -c '"frame"' slide.out/sheet.json)" = 2048
+
+printf 'model corner\nlayer\naa\naa\nput p0 at 128 128 127\n' > corner
+"$PROGRAM" shades dot corner --show corner > corner.txt
+test "$(grep -c '^[.a]\{256\}$' corner.txt)" = $((256 * 128))
+
+# Each part has the last one twice, so expanding the puts one by one would never end.
+for n in $(seq 100); do
+  printf 'part p%d\nput p%d\nput p%d at 0 0 1\n' "$n" $((n - 1)) $((n - 1))
+done > doubling
+"$PROGRAM" shades dot doubling --show p100 > doubling.txt
+test "$(grep -c '^a$' doubling.txt)" = 101
