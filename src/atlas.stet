@@ -71,13 +71,65 @@ pub fn build(catalog: Catalog, scale: Scale) -> Atlas {
 // The models come in the order that they were typed, and each one's frames from 0 up.
 fn subjects(catalog: Catalog) -> List<Subject> {
   claim every subject in result { has_grid(catalog, subject.model, subject.frame) }
+  claim every subject: Subject {
+    if has_grid(catalog, subject.model, subject.frame) { result.has(subject) }
+  }
 
-  catalog.models.keys().flat_map(model => {
-    piece = catalog.models[model]
-    List.filled_by(piece.poses.size, frame => {
-      Subject { model, frame: if piece.has_frames { frame } else { none } }
-    })
+  claim are_in_order(result, catalog)
+
+  names = catalog.models.keys()
+  var all = List<Subject>()
+  for at, model in names {
+    invariant every subject in all {
+      has_grid(catalog, subject.model, subject.frame) and rank(catalog, subject.model) < at
+    }
+
+    invariant every subject: Subject {
+      if has_grid(catalog, subject.model, subject.frame) and rank(catalog, subject.model) < at {
+        all.has(subject)
+      }
+    }
+
+    invariant are_in_order(all, catalog)
+
+    prove rank(catalog, model) == at
+    all.append(subjects_of(catalog, model))
+  }
+
+  all
+}
+
+fn subjects_of(catalog: Catalog, model: Str) -> List<Subject> {
+  claim every at, subject in result {
+    subject.model == model
+      and (subject.frame else 0) == at
+      and has_grid(catalog, model, subject.frame)
+  }
+
+  claim every subject: Subject {
+    if subject.model == model and has_grid(catalog, model, subject.frame) {
+      result[subject.frame else 0] == subject
+    }
+  }
+
+  piece = catalog.models[model]
+  List.filled_by(piece.poses.size, frame => {
+    Subject { model, frame: if piece.has_frames { frame } else { none } }
   })
+}
+
+// How many models were typed before this one.
+spec fn rank(catalog: Catalog, model: Str) -> Int {
+  catalog.models.keys().find_where(name => name == model) else catalog.models.size
+}
+
+spec fn are_in_order(all: [Subject], catalog: Catalog) -> Bool {
+  every j in 0..all.size {
+    every i in 0..j {
+      rank(catalog, all[i].model) < rank(catalog, all[j].model)
+        or (all[i].model == all[j].model and (all[i].frame else 0) < (all[j].frame else 0))
+    }
+  }
 }
 
 spec fn has_grid(catalog: Catalog, model: Str, frame: Int?) -> Bool {

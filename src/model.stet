@@ -104,14 +104,35 @@ pub fn Model.cube(self, cell: Vector) -> Material? {
 
 pub fn Model.set(edit self, cell: Vector, material: Material) {
   require 0 <= cell.x < @width, 0 <= cell.y < @depth, 0 <= cell.z < @height
+  claim @width == old @width and @depth == old @depth and @height == old @height
+  claim every other: Vector {
+    @cube(other) == if other == cell { material } else { (old self).cube(other) }
+  } by {
+    finds_cell(cell, @width, @depth, @height)
+    if @encloses(other) { finds_cell(other, @width, @depth, @height) }
+  }
 
   @cubes[(cell.z * @depth + cell.y) * @width + cell.x] = material
 }
 
 // Each cell that isn't air, with its material.
 pub fn Model.cube_list(self) -> List<Cube> {
+  claim every listed in result { @cube(listed.cell) == listed.material }
+  claim every cell: Vector {
+    if @cube(cell) is not none {
+      any listed in result { listed.cell == cell }
+    }
+  }
+
   var found = List<Cube>()
   for at, cube in @cubes {
+    invariant every listed in found { @cube(listed.cell) == listed.material }
+    invariant every cell: Vector {
+      if @cube(cell) is not none and (cell.z * @depth + cell.y) * @width + cell.x < at {
+        any listed in found { listed.cell == cell }
+      }
+    }
+
     if cube is some(material) {
       cell = Vector { x: at % @width, y: at / @width % @depth, z: at / @width / @depth }
       found.push(Cube { cell, material })

@@ -1,4 +1,9 @@
 // Some cubes on a base, and putting one lot of cubes into another.
+part proofs/pose
+
+import ./camera { Scale }
+import ./projection { Scene }
+import ./view { Facing }
 import ./model { Cube, Model, Vector }
 import ./palette { Material }
 
@@ -23,6 +28,8 @@ pub type Pose {
   pub readonly grid: Model,
   corner: Vector,  // The grid's cell at the front left corner of the base.
 }
+  claim @corner.x >= 0 and @corner.y >= 0 and @corner.z == 0
+  claim @grid.width == @base_width + 2 * @corner.x and @grid.depth == @base_depth + 2 * @corner.y
 
 // A typed grid stands on a base of its own size.
 pub fn Pose.new(take grid: Model) -> Pose {
@@ -31,6 +38,8 @@ pub fn Pose.new(take grid: Model) -> Pose {
 
 // The base alone, with no cubes.
 pub fn Pose.turned_base(self, facing: Heading) -> Pose {
+  claim every spot: Spot { result.cube_at(spot) is none }
+
   (width, depth) = match facing {
     :south | :north => (@base_width, @base_depth)
     :east | :west => (@base_depth, @base_width)
@@ -40,14 +49,47 @@ pub fn Pose.turned_base(self, facing: Heading) -> Pose {
 }
 
 pub fn Pose.put(edit self, piece: Pose, placement: Placement) {
-  cubes = piece.grid.cube_list().map(cube => Cube {
-    cell: piece.turned_cell(cube.cell, placement.facing).plus(placement.at),
-    material: placement.paint.get(cube.material) else cube.material,
-  })
+  claim @has_base_of(old self)
 
+  // Each of the piece's cubes replaces what was there, and nothing else changes.
+  claim if succeeds {
+    every spot: Spot {
+      @cube_at(spot) == (piece.brings(placement, spot) else (old self).cube_at(spot))
+    }
+  }
+
+  claim fails == any spot: Spot {
+    piece.brings(placement, spot) is not none and (old self).is_too_far(spot)
+  }
+
+  cubes = piece.placed_cubes(placement)
   if not cubes.all(cube => @is_in_reach(cube.cell)) { fail TooFar {} }
   @make_room(cubes)
-  for cube in cubes { @grid.set(cube.cell.plus(@corner), cube.material) }
+  for at, cube in cubes {
+    invariant every spot: Spot {
+      @cube_at(spot)
+        == if fills(cubes[..at], spot) {
+          piece.brings(placement, spot)
+        } else {
+          (old self).cube_at(spot)
+        }
+    }
+
+    @grid.set(cube.cell.plus(@corner), cube.material)
+  }
+}
+
+// Their cells are counted from the corner of the host's base.
+fn Pose.placed_cubes(self, placement: Placement) -> List<Cube> {
+  claim every cube in result { @brings(placement, spot_at(cube.cell)) == cube.material }
+  claim every spot: Spot {
+    if @brings(placement, spot) is not none { fills(result, spot) }
+  }
+
+  @grid.cube_list().map(cube => Cube {
+    cell: @turned_cell(cube.cell, placement.facing).plus(placement.at),
+    material: placement.paint.get(cube.material) else cube.material,
+  })
 }
 
 // Where a cell of the grid is after a turn, from the front left corner of the turned base.
@@ -70,6 +112,9 @@ fn Pose.is_in_reach(self, cell: Vector) -> Bool {
 
 // Grows the grid just enough to hold these cubes, whose cells are counted from the base's corner.
 fn Pose.make_room(edit self, cubes: [Cube]) {
+  claim @has_base_of(old self)
+  claim every spot: Spot { @cube_at(spot) == (old self).cube_at(spot) }
+
   var corner = @corner, height = @grid.height
   for Cube { cell, .. } in cubes {
     corner.x = max(corner.x, max(-cell.x, cell.x + 1 - @base_width))
