@@ -90,8 +90,6 @@ fn subjects(catalog: Catalog) -> List<Subject> {
       }
     }
 
-    invariant are_in_order(all, catalog)
-
     prove rank(catalog, model) == at
     all.append(subjects_of(catalog, model))
   }

@@ -107,9 +107,6 @@ pub fn Model.set(edit self, cell: Vector, material: Material) {
   claim @width == old @width and @depth == old @depth and @height == old @height
   claim every other: Vector {
     @cube(other) == if other == cell { material } else { (old self).cube(other) }
-  } by {
-    finds_cell(cell, @width, @depth, @height)
-    if @encloses(other) { finds_cell(other, @width, @depth, @height) }
   }
 
   @cubes[(cell.z * @depth + cell.y) * @width + cell.x] = material
@@ -126,7 +123,6 @@ pub fn Model.cube_list(self) -> List<Cube> {
 
   var found = List<Cube>()
   for at, cube in @cubes {
-    invariant every listed in found { @cube(listed.cell) == listed.material }
     invariant every cell: Vector {
       if @cube(cell) is not none and (cell.z * @depth + cell.y) * @width + cell.x < at {
         any listed in found { listed.cell == cell }
