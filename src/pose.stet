@@ -1,11 +1,11 @@
-// Some cubes on a base, and putting one lot of cubes into another.
+// A pose is one frame of a model or part: cubes on a base, which they may overhang.
 part proofs/pose
 
 import ./camera { Scale }
-import ./projection { Scene }
-import ./view { Facing }
 import ./model { Cube, Model, Vector }
 import ./palette { Material }
+import ./projection { Scene }
+import ./view { Facing }
 
 // How many cubes from the anchor a put may reach, along each axis.
 const max_reach = 128
