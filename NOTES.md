@@ -1,9 +1,10 @@
 # Notes
 
 ## Open questions about the spec
-- **What should `--show` print when a built row spells `layer`, `model`, `material` or `shadow`?** On
-  the smallest grid, that row would be read back as the word, which breaks rule 8. So that frame
-  alone is printed with one more column of air on each side, which changes no pixel or anchor.
+- **Should a save without `--split-shadows` remove an earlier run's shadow sheets?** The ticket doesn't
+  say. The new index wouldn't describe them, which breaks rule 6. So it removes `sheet-shadows.svg` and
+  `sheet-shadows.ppm` from the folder, whoever made them. It leaves an input, a link or a folder that
+  has one of those names.
 
 ## Rules that must always hold
 1. Every visible pixel is one of the shades that I supplied.
@@ -17,6 +18,9 @@
 9. Sliding a piece, or adding another after the rest, never makes the rest of my model jump, in any
    facing.
 10. Input that worked before there were parts gives the same three files, byte for byte.
+11. Drawing a shadow and then its view, with their anchors on one point, gives exactly the pixels that
+    I get without `--split-shadows`.
+12. Repainting a model never changes its shadows.
 
 ## Other rules
 - The camera looks down at about 30 degrees, with no perspective. Edges are rounded to suit the pixel
@@ -29,7 +33,8 @@
   large as a drop of one cube, and has the nearer material's darkest shade.
 - A ramp that runs out of steps stays at its darkest.
 - Views that share a place may have different anchors, and an anchor may lie outside its view.
-- `ppm_key` is #ff00ff, or the next color down that isn't a supplied shade.
+- A shadow with no pixels has its anchor at 0, 0, whatever grid its model is on.
+- `ppm_key` is #ff00ff, or the next color down that isn't a supplied shade or the shadow color.
 - A material is one letter from a to z or A to Z, and has to be given above its first use, in that
   file or an earlier one. A letter, a name or the shadow can't be given twice.
 - A file is UTF-8, and its lines end in LF, CR LF or CR. Any other encoding is refused as a file that
@@ -45,9 +50,10 @@
 - In `paint`, both letters of a pair need shades above that line. Two letters may get the same paint.
 - `--show` prints no materials and no repeats. It takes a whole model or part, and not `NAME.0`.
 - A row that's just `layer`, `model`, `material` or `shadow` is read as that word, and not as cubes.
+  So `--show` gives a frame that has such a row one more column of air on each side.
 - A model or part with no cubes is a mistake, and so is drawing with no models. Only the first
   mistake is shown.
 - A save that fails or is cut short may leave sheets with no index, until the command is run again.
-- A save is refused, and changes nothing, if one of its three files is a symbolic link. The folder
-  itself may be one.
+- A save is refused, and changes nothing, if a file that it would write is a symbolic link. The
+  folder itself may be one.
 - A save keeps the sheets' permissions, but the index gets those of a new file.
