@@ -84,6 +84,12 @@ pub fn Sprite.trimmed(self) -> Sprite {
   claim every x: Int, y: Int { result.shows(x, y) == @shows(x, y) }
 
   (top, bottom) = @picture.used_rows()
+
+  // With no pixels to measure from, the anchor would otherwise depend on how much was cut off.
+  if top == bottom {
+    return Sprite { picture: Picture.clear(0, 0), anchor_x: 0, anchor_y: 0 }
+  }
+
   (left, right) = @picture.used_columns()
   rows = List.filled_by(bottom - top, y => copy @picture.rows[top + y][left..right])
 

@@ -17,5 +17,5 @@ test "an anchor may end up outside its picture" {
 }
 
 test "a clear picture is trimmed to nothing" {
-  expect sprite(".. ..", 1, 1).trimmed().picture == picture_of("")
+  expect sprite(".. ..", 1, 1).trimmed() == sprite("", 0, 0)
 }

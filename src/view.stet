@@ -53,6 +53,27 @@ spec fn belongs(pixel: Color?, scene: Scene, palette: Palette, x: Int, y: Int) -
   }
 }
 
+// The model's whole shadow on the ground, including the part that its view hides.
+fn draw_shadow(model: Model, color: Color?, scale: Scale, facing: Facing) -> Sprite {
+  turned = turn(model, facing)
+  camera = Camera(turned, scale, facing.angle)
+  frame = camera.frame(has_shadow: true)
+  rows = List.filled_by(frame.height, y => {
+    List.filled_by(frame.width, x => {
+      if is_ground_shadowed(turned, camera, frame.left + x, frame.top + y) { color } else { none }
+    })
+  })
+
+  picture = Picture { width: frame.width, rows }
+  Sprite { picture, anchor_x: -frame.left, anchor_y: -frame.top }.trimmed()
+}
+
+fn is_ground_shadowed(model: Model, camera: Camera, x: Int, y: Int) -> Bool {
+  // A ray doesn't count the cell that it starts in, so a cube that stands here is looked for first.
+  ground = camera.ground_at(x, y)
+  model.cube(ground.over(camera.units)) is not none or lighting.is_in_shadow(model, camera, ground)
+}
+
 fn turn(model: Model, facing: Facing) -> Model {
   claim is_turned(result, model, facing.quarter_turns)
 

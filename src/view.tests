@@ -75,6 +75,23 @@ test "a shadow falls on the ground behind and to the right, if it has a color" {
     """
 }
 
+test "a shadow that's drawn alone includes the ground under and behind the model" {
+  shadow = draw_shadow(Model(1, 1, 2, _ => 'a'), 8, 4, :south)
+  expect (shadow.anchor_x, shadow.anchor_y) == (2, 3)
+  expect sketch_of(shadow.picture) == """
+    ...88888
+    .8888888
+    8888888.
+    88888...
+    """
+}
+
+test "a shadow that falls between the middles of pixels is empty, on any grid" {
+  speck = Model(1, 1, each(4, 9), cell => if cell.z == 3 { 'a' } else { none })
+  expect draw_shadow(speck, 8, 1, each(Facing.all))
+    == Sprite { picture: Picture.clear(0, 0), anchor_x: 0, anchor_y: 0 }
+}
+
 test "a floating cube shadows the floor below it, and not the floor nearer the sun" {
   floor = view_of("aaaa aaaa;.... ....;.... .b..", 4, :south)
   expect sketch_of(floor.picture) == """
@@ -207,8 +224,8 @@ test "air around a model, or above it, moves and cuts nothing" (
   })
 
   (tight, loose) = (draw(model, palette, scale, facing), draw(padded, palette, scale, facing))
-  expect tight.picture == loose.picture
-  if tight.picture.width > 0 { expect tight == loose }
+  expect tight == loose
+  expect draw_shadow(model, 9, scale, facing) == draw_shadow(padded, 9, scale, facing)
 }
 
 test "a mast with no ground shadow is drawn on a narrow picture" {
