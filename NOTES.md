@@ -33,7 +33,8 @@
   large as a drop of one cube, and has the nearer material's darkest shade.
 - A ramp that runs out of steps stays at its darkest.
 - Views that share a place may have different anchors, and an anchor may lie outside its view.
-- A shadow with no pixels has its anchor at 0, 0, whatever grid its model is on.
+- A shadow with no pixels has its anchor at 0, 0, whatever grid its model is on. If no shadow has
+  a pixel, their sheet is one clear pixel, so that it can still be opened.
 - `ppm_key` is #ff00ff, or the next color down that isn't a supplied shade or the shadow color.
 - A material is one letter from a to z or A to Z, and has to be given above its first use, in that
   file or an earlier one. A letter, a name or the shadow can't be given twice.

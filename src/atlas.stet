@@ -7,7 +7,7 @@ import ./packing { Place, are_apart }
 import ./palette { Palette }
 import ./picture { Picture, Sprite }
 import ./sheet
-import ./view { Facing }
+import ./view { Content, Facing }
 
 // A model, or one of its frames if it has any.
 data Subject { model: Text, frame: Int? }
@@ -26,7 +26,7 @@ pub data Entry {
 
 pub data Atlas { sheet: Picture, entries: List<Entry> }
 
-pub fn build(catalog: Catalog, scale: Scale) -> Atlas {
+pub fn build(catalog: Catalog, scale: Scale, content: Content) -> Atlas {
   claim catalog.palette.covers(result.sheet)
 
   // Each model or frame has its eight entries, in order, and there are no others.
@@ -42,15 +42,20 @@ pub fn build(catalog: Catalog, scale: Scale) -> Atlas {
       and leads_to(
         entry,
         result.sheet,
-        view.draw(grid_of(catalog, entry.model, entry.frame), catalog.palette, scale, entry.facing),
+        content.draw(
+          grid_of(catalog, entry.model, entry.frame),
+          catalog.palette,
+          scale,
+          entry.facing,
+        ),
       )
   }
 
   // Views that match pixel for pixel share a place, and any others are kept apart.
   claim every a in result.entries {
     every b in result.entries {
-      if view.draw(grid_of(catalog, a.model, a.frame), catalog.palette, scale, a.facing).picture
-          == view.draw(
+      if content.draw(grid_of(catalog, a.model, a.frame), catalog.palette, scale, a.facing).picture
+          == content.draw(
             grid_of(catalog, b.model, b.frame),
             catalog.palette,
             scale,
@@ -65,7 +70,7 @@ pub fn build(catalog: Catalog, scale: Scale) -> Atlas {
 
   claim sheet.is_clear_around(result.sheet, result.entries.map(entry => entry.place))
 
-  arrange(draw_all(catalog, subjects(catalog), scale))
+  arrange(draw_all(catalog, subjects(catalog), scale, content))
 }
 
 // The models come in the order that they were typed, and each one's frames from 0 up.
@@ -140,7 +145,7 @@ fn grid_of(catalog: Catalog, model: Str, frame: Int?) -> read Model {
   catalog.models[model].poses[frame else 0].grid
 }
 
-fn draw_all(catalog: Catalog, all: [Subject], scale: Scale) -> List<View> {
+fn draw_all(catalog: Catalog, all: [Subject], scale: Scale, content: Content) -> List<View> {
   proved require every subject in all { has_grid(catalog, subject.model, subject.frame) }
   claim result.size == 8 * all.size
   claim every at, drawn in result {
@@ -150,7 +155,7 @@ fn draw_all(catalog: Catalog, all: [Subject], scale: Scale) -> List<View> {
   claim every drawn in result {
     catalog.palette.covers(drawn.sprite.picture)
       and has_grid(catalog, drawn.subject.model, drawn.subject.frame)
-      and drawn.sprite == view.draw(
+      and drawn.sprite == content.draw(
         grid_of(catalog, drawn.subject.model, drawn.subject.frame),
         catalog.palette,
         scale,
@@ -161,7 +166,7 @@ fn draw_all(catalog: Catalog, all: [Subject], scale: Scale) -> List<View> {
   wanted = List.filled_by(8 * all.size, at => (all[at / 8], Facing.all[at % 8]))
   parallel.map(wanted, ((subject, facing)) => {
     grid = grid_of(catalog, subject.model, subject.frame)
-    View { subject, facing, sprite: view.draw(grid, catalog.palette, scale, facing) }
+    View { subject, facing, sprite: content.draw(grid, catalog.palette, scale, facing) }
   })
 }
 

@@ -1,8 +1,8 @@
 // Semicolons separate the lines of the models.
-fn atlas_of(models: Str) -> Atlas {
+fn atlas_of(models: Str, content: Content = :whole_views, scale: Scale = 4) -> Atlas {
   var catalog = Catalog {}
   catalog.read("material a 000001 000002 000003\nmaterial b 000004\n" + models.replace(";", "\n"))
-  build(catalog, 4)
+  build(catalog, scale, content)
 }
 
 fn place_count(atlas: Atlas) -> Int { Set.of(atlas.entries.map(entry => entry.place)).size }
@@ -41,4 +41,21 @@ test "each frame has its eight views in turn, and matching views of any frame sh
     expect still.frame is none
     expect (entry.anchor_x, entry.anchor_y) == (still.anchor_x, still.anchor_y + 3 * (at / 8))
   }
+}
+
+test "models alone get the sheet that they'd get with no shadow line" {
+  hook = "model hook;layer;b..;aaa;layer;...;..b"
+  expect atlas_of("shadow 000008;{hook}", :models_only) == atlas_of(hook)
+}
+
+test "shadows share a place when they match, even if their views don't" {
+  crates = "shadow 000008;model crate;layer x2;aa;aa;model rusty;put crate paint a=b"
+  expect place_count(atlas_of(crates, :models_only)) == 4
+  expect place_count(atlas_of(crates, :shadows_only)) == 2
+}
+
+test "if every shadow is too thin for a pixel, their sheet is one clear pixel" {
+  atlas = atlas_of("shadow 000008;model speck;layer x3;.;layer;a", :shadows_only, scale: 1)
+  expect atlas.entries.all(entry => entry.place == Place { x: 0, y: 0, width: 0, height: 0 })
+  expect atlas.sheet == Picture.clear(1, 1)
 }

@@ -59,7 +59,7 @@ fn make_outputs(catalog: Catalog, scale: Scale) -> Outputs {
   key = formats.key_color(catalog.palette) else fail bad_models(
     "sprites: every color is a shade, so none is left for a PPM's clear pixels"
   )
-  built = atlas.build(catalog, scale)
+  built = atlas.build(catalog, scale, :whole_views)
   Outputs {
     svg: formats.svg(built.sheet),
     ppm: formats.ppm(built.sheet, key),

@@ -61,8 +61,10 @@ fn in_rows(pictures: [Picture], row_width: Int) -> Layout {
     }
 
     layout.places.push(Place { x, y, width: picture.width, height: picture.height() })
-    layout.width = max(layout.width, x + picture.width)
-    layout.height = max(layout.height, y + picture.height())
+
+    // An empty picture takes up a pixel, since many programs can't open a sheet that has none.
+    layout.width = max(layout.width, x + max(picture.width, 1))
+    layout.height = max(layout.height, y + max(picture.height(), 1))
     x += picture.width + 1
   }
 

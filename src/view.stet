@@ -26,6 +26,19 @@ pub table Facing | quarter_turns: Size | angle: Angle {
 type Sample = surface(Surface) | shadowed_ground | open_ground
 type Surface { material: Material, steps_down: Size, depth: Int }
 
+// What the sprites on a sheet show. A shadow with its model over it makes the whole view.
+pub type Content = whole_views | models_only | shadows_only
+
+pub fn Content.draw(self, model: Model, palette: Palette, scale: Scale, facing: Facing) -> Sprite {
+  claim palette.covers(result.picture)
+
+  match self {
+    :whole_views => draw(model, palette, scale, facing)
+    :models_only => draw(model, Palette { ..palette, ground_shadow: none }, scale, facing)
+    :shadows_only => draw_shadow(model, palette.ground_shadow, scale, facing)
+  }
+}
+
 // The palette has to have a ramp for each of the model's materials.
 pub fn draw(model: Model, palette: Palette, scale: Scale, facing: Facing) -> Sprite {
   claim palette.covers(result.picture)

@@ -249,3 +249,36 @@ test "a solid model is drawn on little more than the pixels that are kept" (
   expect drawn.picture.width <= kept.picture.width + 4
   expect drawn.picture.height() <= kept.picture.height() + 4
 }
+
+// The color of each visible pixel, counted from the anchor, after drawing these in turn.
+fn screen_after(sprites: [Sprite]) -> Map<(Int, Int), Color> {
+  var screen = Map<(Int, Int), Color>()
+  for sprite in sprites {
+    for y, row in sprite.picture.rows {
+      for x, pixel in row {
+        if pixel is some(color) { screen[(x - sprite.anchor_x, y - sprite.anchor_y)] = color }
+      }
+    }
+  }
+
+  screen
+}
+
+test "a shadow with its model over it is the whole view, and paint doesn't change it" (
+  size: (Side, Side, Side),
+  holes: List<(Place, Place, Place)>,
+  scale: SmallScale,
+  facing: Facing,
+) {
+  palette = Palette { ramps: Map.of_pairs([('a', [0, 1, 2, 3, 4]), ('b', [9])]), ground_shadow: 9 }
+  model = Model(size.0, size.1, size.2, cell => {
+    if holes.any(hole => cell == Vector { x: hole.0, y: hole.1, z: hole.2 }) { none } else { 'a' }
+  })
+
+  shadow = Content.shadows_only.draw(model, palette, scale, facing)
+  expect screen_after([shadow, Content.models_only.draw(model, palette, scale, facing)])
+    == screen_after([Content.whole_views.draw(model, palette, scale, facing)])
+
+  repainted = Model(size.0, size.1, size.2, cell => model.cube(cell).map(_ => 'b'))
+  expect Content.shadows_only.draw(repainted, palette, scale, facing) == shadow
+}
