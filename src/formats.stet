@@ -3,6 +3,7 @@ import json { Json }
 import markup
 import ./atlas { Atlas, Entry }
 import ./camera { Scale }
+import ./packing { Place }
 import ./palette { Palette }
 import ./picture { Color, Picture }
 
@@ -85,6 +86,8 @@ pub fn ppm(sheet: Picture, key: Color) -> List<u8> {
 pub data Index is Json {
   width: Int,
   height: Int,
+  shadow_width: Int?,  // The shadows' fields are left out unless they have a sheet of their own.
+  shadow_height: Int?,
   scale: Int,
   ppm_key: Text,
   views: List<IndexedView>,
@@ -94,6 +97,16 @@ pub data IndexedView is Json {
   model: Text,
   frame: Int?,  // It's left out for a model with no frames.
   facing: Text,
+  x: Int,
+  y: Int,
+  width: Int,
+  height: Int,
+  anchor_x: Int,
+  anchor_y: Int,
+  shadow: IndexedShadow?,
+}
+
+pub data IndexedShadow is Json {
   x: Int,
   y: Int,
   width: Int,
@@ -121,27 +134,72 @@ spec fn Index.describes(self, atlas: Atlas) -> Bool {
     and every at, view in @views { view.records(atlas.entries[at]) }
 }
 
-pub fn index(atlas: Atlas, scale: Scale, key: Color) -> Text {
+spec fn IndexedShadow.records(self, entry: Entry) -> Bool {
+  @x == entry.place.x
+    and @y == entry.place.y
+    and @width == entry.place.width
+    and @height == entry.place.height
+    and @anchor_x == entry.anchor_x
+    and @anchor_y == entry.anchor_y
+}
+
+spec fn Index.describes_shadows(self, shadows: Atlas?) -> Bool {
+  match shadows {
+    some(atlas) => @shadow_width == atlas.sheet.width
+      and @shadow_height == atlas.sheet.rows.size
+      and @views.size == atlas.entries.size
+      and every at, view in @views {
+        view.shadow is some(shadow) and shadow.records(atlas.entries[at])
+      }
+    none => @shadow_width is none
+      and @shadow_height is none
+      and every view in @views { view.shadow is none }
+  }
+}
+
+fn indexed_shadow(entry: Entry) -> IndexedShadow {
+  Place { x, y, width, height } = entry.place
+  IndexedShadow { x, y, width, height, anchor_x: entry.anchor_x, anchor_y: entry.anchor_y }
+}
+
+// If the shadows have a sheet of their own, its entries are in the same order as the views'.
+pub fn index(atlas: Atlas, shadows: Atlas?, scale: Scale, key: Color) -> Text {
+  require shadows is not some(other) or other.entries.size == atlas.entries.size
+
   // A game that reads this JSON gets every entry as it was, and the key.
   claim any found: Index {
     json.means(result, found)
       and found.describes(atlas)
+      and found.describes_shadows(shadows)
       and found.scale == scale
       and found.ppm_key == hex(key)
   }
 
-  views = atlas.entries.map(entry => IndexedView {
-    model: entry.model,
-    frame: entry.frame,
-    facing: entry.facing.name,
-    x: entry.place.x,
-    y: entry.place.y,
-    width: entry.place.width,
-    height: entry.place.height,
-    anchor_x: entry.anchor_x,
-    anchor_y: entry.anchor_y,
+  views = List.filled_by(atlas.entries.size, at => {
+    entry = atlas.entries[at]
+    IndexedView {
+      model: entry.model,
+      frame: entry.frame,
+      facing: entry.facing.name,
+      x: entry.place.x,
+      y: entry.place.y,
+      width: entry.place.width,
+      height: entry.place.height,
+      anchor_x: entry.anchor_x,
+      anchor_y: entry.anchor_y,
+      shadow: shadows.map(other => indexed_shadow(other.entries[at])),
+    }
   })
 
-  (width, height) = (atlas.sheet.width, atlas.sheet.height())
-  json.pretty(json.encode(Index { width, height, scale, ppm_key: hex(key), views })) + "\n"
+  contents = Index {
+    width: atlas.sheet.width,
+    height: atlas.sheet.height(),
+    shadow_width: shadows?.sheet.width,
+    shadow_height: shadows?.sheet.height(),
+    scale,
+    ppm_key: hex(key),
+    views,
+  }
+
+  json.pretty(json.encode(contents)) + "\n"
 }

@@ -1,5 +1,4 @@
 import random
-import ./packing { Place }
 import ./sketches { picture_of }
 
 test "an SVG has a path for each color" {
@@ -60,8 +59,21 @@ test "the key color is magenta unless that's a shade" {
 test "the index gives each view's place and anchor" {
   place = Place { x: 1, y: 2, width: 3, height: 4 }
   entry = Entry { model: `a"b`, facing: :north_west, place, anchor_x: -5, anchor_y: 6 }
-  text = index(Atlas { sheet: Picture.clear(7, 8), entries: [entry] }, 9, 0xff00ff)
+  text = index(Atlas { sheet: Picture.clear(7, 8), entries: [entry] }, none, 9, 0xff00ff)
   expect text.words().list().join("")
     == `{"width":7,"height":8,"scale":9,"ppm_key":"#ff00ff","views":[{"model":"a\"b",`
       + `"facing":"north_west","x":1,"y":2,"width":3,"height":4,"anchor_x":-5,"anchor_y":6}]}`
+}
+
+test "the index gives each shadow's place and anchor, if they have a sheet" {
+  place = Place { x: 1, y: 2, width: 3, height: 4 }
+  view = Entry { model: "m", facing: :south, place, anchor_x: 5, anchor_y: 6 }
+  shadow_place = Place { x: 11, y: 12, width: 13, height: 14 }
+  shadow = Entry { ..view, place: shadow_place, anchor_x: -15, anchor_y: 16 }
+  shadows = Atlas { sheet: Picture.clear(27, 28), entries: [shadow] }
+  text = index(Atlas { sheet: Picture.clear(7, 8), entries: [view] }, shadows, 9, 0xff00ff)
+  expect text.words().list().join("")
+    == `{"width":7,"height":8,"shadow_width":27,"shadow_height":28,"scale":9,"ppm_key":"#ff00ff",`
+      + `"views":[{"model":"m","facing":"south","x":1,"y":2,"width":3,"height":4,"anchor_x":5,`
+      + `"anchor_y":6,"shadow":{"x":11,"y":12,"width":13,"height":14,"anchor_x":-15,"anchor_y":16}}]}`
 }

@@ -63,7 +63,7 @@ fn make_outputs(catalog: Catalog, scale: Scale) -> Outputs {
   Outputs {
     svg: formats.svg(built.sheet),
     ppm: formats.ppm(built.sheet, key),
-    index: formats.index(built, scale, key),
+    index: formats.index(built, none, scale, key),
   }
 }
 
