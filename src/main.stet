@@ -1,4 +1,4 @@
-// sprites FILE... --out FOLDER [--scale N]
+// sprites FILE... --out FOLDER [--scale N] [--split-shadows]
 // sprites FILE... --show NAME
 import cli
 import file_details
@@ -8,6 +8,7 @@ import ./camera { Scale }
 import ./catalog { Catalog, Mistake }
 import ./formats
 import ./listing
+import ./picture { Color, Picture }
 
 // A mistake in the models leaves the last sheet alone.
 claim before save(_, _, _) { read_catalog returned _ }
@@ -15,11 +16,14 @@ claim never uses files except [files.read, save]
 
 // Draws block models from eight directions, and packs the views into one sprite sheet.
 data Options {
-  files: Files,      // the materials and models, read in order
-  out: cli.File?,    // the folder for sheet.svg, sheet.ppm and their index, sheet.json
-  show: Text?,       // print this model or part as layers, and save nothing
-  scale: Scale = 4,  // how many pixels wide a cube is
-} where (out is none) != (show is none), "give either --out or --show"
+  files: Files,         // the materials and models, read in order
+  out: cli.File?,       // the folder for sheet.svg, sheet.ppm and their index, sheet.json
+  show: Text?,          // print this model or part as layers, and save nothing
+  scale: Scale = 4,     // how many pixels wide a cube is
+  split_shadows: Bool,  // save the ground shadows apart, as sheet-shadows.svg and .ppm
+}
+  where (out is none) != (show is none), "give either --out or --show",
+    not split_shadows or show is none, "--split-shadows can't be given with --show"
 
 type Files = List<cli.File> where it.size > 0
 
@@ -52,23 +56,35 @@ fn read_catalog(files: [cli.File]) -> Catalog {
   catalog
 }
 
-data Outputs { svg: Text, ppm: List<u8>, index: Text }
+data SheetFiles { svg: Text, ppm: List<u8> }
+data Outputs { views: SheetFiles, shadows: SheetFiles?, index: Text }
 
-fn make_outputs(catalog: Catalog, scale: Scale) -> Outputs {
+fn files_of(sheet: Picture, key: Color) -> SheetFiles {
+  SheetFiles { svg: formats.svg(sheet), ppm: formats.ppm(sheet, key) }
+}
+
+fn make_outputs(catalog: Catalog, scale: Scale, split_shadows: Bool) -> Outputs {
   if catalog.models.is_empty() { fail bad_models("sprites: there are no models to draw") }
+  if split_shadows and catalog.palette.ground_shadow is none {
+    fail bad_models("sprites: --split-shadows needs a shadow line, and no file has one")
+  }
+
   key = formats.key_color(catalog.palette) else fail bad_models(
     "sprites: every color is a shade, so none is left for a PPM's clear pixels"
   )
-  built = atlas.build(catalog, scale, :whole_views)
+  views = atlas.build(catalog, scale, if split_shadows { :models_only } else { :whole_views })
+  shadows = if split_shadows { atlas.build(catalog, scale, :shadows_only) } else { none }
   Outputs {
-    svg: formats.svg(built.sheet),
-    ppm: formats.ppm(built.sheet, key),
-    index: formats.index(built, none, scale, key),
+    views: files_of(views.sheet, key),
+    shadows: shadows.map(built => files_of(built.sheet, key)),
+    index: formats.index(views, shadows, scale, key),
   }
 }
 
 fn svg_in(folder: Path) -> Path { "{folder}/sheet.svg" }
 fn ppm_in(folder: Path) -> Path { "{folder}/sheet.ppm" }
+fn shadow_svg_in(folder: Path) -> Path { "{folder}/sheet-shadows.svg" }
+fn shadow_ppm_in(folder: Path) -> Path { "{folder}/sheet-shadows.ppm" }
 fn index_in(folder: Path) -> Path { "{folder}/sheet.json" }
 
 // The old index goes first and the new one comes last. So wherever this is cut short, an index
@@ -80,18 +96,23 @@ fn save(folder: Path, outputs: Outputs, inputs: [cli.File]) {
     any io.remove(path, is_durable) returned _ { path == index_in(folder) and is_durable }
   }
 
-  claim io.save.calls.size <= 3
+  spec file_count = if outputs.shadows is none { 3 } else { 5 }
+  claim io.save.calls.size <= file_count
   claim before io.save(path, data, is_durable) {
-    io.save never failed and is_durable and match io.save.calls.size {
-      0 => path == svg_in(folder) and data == outputs.svg.bytes
-      1 => path == ppm_in(folder) and data == outputs.ppm
+    io.save never failed and is_durable and match (io.save.calls.size, outputs.shadows) {
+      (0, _) => path == svg_in(folder) and data == outputs.views.svg.bytes
+      (1, _) => path == ppm_in(folder) and data == outputs.views.ppm
+      (2, some(shadows)) => path == shadow_svg_in(folder) and data == shadows.svg.bytes
+      (3, some(shadows)) => path == shadow_ppm_in(folder) and data == shadows.ppm
       else => path == index_in(folder) and data == outputs.index.bytes
     }
   }
 
-  claim if succeeds { io.save.calls.size == 3 and io.save never failed }
+  claim if succeeds { io.save.calls.size == file_count and io.save never failed }
 
-  for output in [svg_in(folder), ppm_in(folder), index_in(folder)] {
+  var paths: List<Path> = [svg_in(folder), ppm_in(folder), index_in(folder)]
+  if outputs.shadows is not none { paths += [shadow_svg_in(folder), shadow_ppm_in(folder)] }
+  for output in paths {
     // A sheet that's saved through a link could land beside some other index.
     if file_details.metadata(output, follow: false)?.kind == :link {
       fail not_saved("{output} is a link. Give --out the folder that has the real file")
@@ -107,8 +128,13 @@ fn save(folder: Path, outputs: Outputs, inputs: [cli.File]) {
   io.make_folders(folder)
   _lock = io.lock("{folder}/")
   io.remove(index_in(folder))
-  io.save(svg_in(folder), outputs.svg)
-  io.save(ppm_in(folder), outputs.ppm)
+  io.save(svg_in(folder), outputs.views.svg)
+  io.save(ppm_in(folder), outputs.views.ppm)
+  if outputs.shadows is some(shadows) {
+    io.save(shadow_svg_in(folder), shadows.svg)
+    io.save(shadow_ppm_in(folder), shadows.ppm)
+  }
+
   io.save(index_in(folder), outputs.index)
 }
 
@@ -126,7 +152,7 @@ fn run(options: Options) {
   catalog = read_catalog(options.files)
   if options.show is some(name) { show(catalog, name) }
   if options.out is some(folder) {
-    outputs = make_outputs(catalog, options.scale)
+    outputs = make_outputs(catalog, options.scale, options.split_shadows)
     save(folder.path(), outputs, options.files) catch io.Error(e) { fail not_saved("{e}") }
   }
 }

@@ -9,6 +9,7 @@ import system { FakeDisk }
 fn with_tool(scene: fn()) {
   files: [(Str, [u8])] = [
     ("shades", "material a #102030 #405060 #708090\n"),
+    ("shadow", "shadow #3b3a4a\n"),
     ("cube", "model cube\nlayer\na\n"),
     ("bar", "model bar\nlayer\naa\n"),
     ("part", "part dot\nlayer\na\n"),
@@ -18,13 +19,19 @@ fn with_tool(scene: fn()) {
 }
 
 fn saved_files() -> List<List<u8>?> {
-  ["svg", "ppm", "json"].map(extension => read_file_bytes("out/sheet.{extension}"))
+  [".svg", ".ppm", ".json", "-shadows.svg", "-shadows.ppm"].map(
+    ending => read_file_bytes("out/sheet{ending}")
+  )
+}
+
+fn saved_index() -> formats.Index {
+  json.decode<formats.Index>(read_file("out/sheet.json") else panic("no index"))
 }
 
 test "it saves two sheets and their index" with scenarios {
   with_tool(() => {
     expect run_command("shades cube bar --out out --scale 2") == CommandResult {}
-    index = json.decode<formats.Index>(read_file("out/sheet.json") else panic("no index"))
+    index = saved_index()
     expect (index.scale, index.views.size, index.views[8].model[..]) == (2, 16, "bar")
     expect read_file("out/sheet.svg") is some(svg)
       and svg.contains(`viewBox="0 0 ` + "{index.width} {index.height}")
@@ -143,7 +150,7 @@ fn expect_mistake(lines: Str, message: Str) {
   with_tool(() => {
     write_models("m.txt", lines)
     expect run_command("m.txt --out out") == CommandResult { exit_code: 1, stderr: "{message}\n" }
-    expect saved_files() == [none, none, none]
+    expect saved_files().all(file => file is none)
   })
 }
 
@@ -173,12 +180,82 @@ test "a refused --show prints and saves nothing" with scenarios {
     ("cube --show bar", 2),
     ("cube --show cube -o out", 2),
     ("--show cube", 2),
+    ("shadow cube --show cube --split-shadows", 2),
     ("bar typo --show bar", 1),
   )
   with_tool(() => {
     outcome = run_command("shades {arguments}")
     expect outcome.exit_code == exit_code and outcome.stdout == ""
-    expect saved_files() == [none, none, none]
+    expect saved_files().all(file => file is none)
+  })
+}
+
+test "--split-shadows saves the views without their shadows, and a sheet of those" with scenarios {
+  with_tool(() => {
+    write_models("crate", "model crate;layer x2;aa;aa")
+    expect run_command("crate --out out") == CommandResult {}
+    unshadowed = saved_files()
+    expect run_command("crate shadow --out out --split-shadows") == CommandResult {}
+    expect saved_files()[..2] == unshadowed[..2]
+
+    index = saved_index()
+    (some(width), some(height)) = (index.shadow_width, index.shadow_height) else panic("no size")
+    expect index.views.all(view => view.shadow is not none)
+    expect read_file("out/sheet-shadows.svg") is some(svg)
+      and svg.contains(`viewBox="0 0 ` + "{width} {height}")
+      and svg.contains("#3b3a4a")
+    expect read_file_bytes("out/sheet-shadows.ppm") is some(ppm)
+      and ppm.starts_with("P6\n{width} {height}\n")
+  })
+}
+
+test "a later file may give the shadow, and a painted copy shares each frame's" with scenarios {
+  with_tool(() => {
+    hop = "part dot;layer;a;model hop;put dot at 0 0 0..3"
+    write_models("m.txt", "{hop};model rusty;put hop paint a=b")
+    expect run_command("--split-shadows m.txt shadow --out out --scale 1") == CommandResult {}
+    shadows = saved_index().views.map(view => view.shadow else panic("no shadow"))
+    expect shadows[..32] == shadows[32..]
+
+    // In the last frame, the shadow is too thin to get a pixel.
+    expect shadows[0].width > 0
+    expect shadows[24..32].all(shadow => shadow.width == 0 and shadow.height == 0)
+  })
+}
+
+test "the key isn't the shadow color, on either sheet" with scenarios {
+  with_tool(() => {
+    write_file("magenta", "shadow #ff00ff\n")
+    expect run_command("shades magenta cube -o out --split-shadows") == CommandResult {}
+    expect saved_index().ppm_key == "#ff00fe"
+    for name in ["sheet.ppm", "sheet-shadows.ppm"] {
+      expect read_file_bytes("out/{name}") is some(ppm) and ppm.contains([0xff, 0x00, 0xfe])
+    }
+  })
+}
+
+test "a refused --split-shadows says why, and saves nothing" with scenarios {
+  (inputs, message) = each(
+    ("cube", "sprites: --split-shadows needs a shadow line, and no file has one"),
+    ("shadow typo", "typo:3:3: no material line above gives shades for this letter"),
+  )
+  with_tool(() => {
+    expect run_command("shades {inputs} --out out --split-shadows")
+      == CommandResult { exit_code: 1, stderr: "{message}\n" }
+    expect saved_files().all(file => file is none)
+  })
+}
+
+test "an input is never overwritten by shadows" with scenarios {
+  name = each("sheet-shadows.svg", "sheet-shadows.ppm")
+  with_tool(() => {
+    write_file(name, "model cube\nlayer\na\n")
+    expect run_command("shades shadow {name} -o . --split-shadows") == CommandResult {
+      exit_code: 2,
+      stderr: "sprites: {name} is an input, and would be overwritten\n",
+    }
+
+    expect read_file(name) == "model cube\nlayer\na\n"
   })
 }
 
@@ -234,7 +311,8 @@ test "whatever fails, an index describes the sheets beside it" with scenarios {
 type Occupant = nothing | file | hard_link | link_to_assets | link_to_ppm
 
 fn outputs_of(run: Str) -> Outputs {
-  Outputs { svg: "{run} svg", ppm: concat(["{run} ppm"]), index: "{run} json" }
+  views = SheetFiles { svg: "{run} svg", ppm: concat(["{run} ppm"]) }
+  Outputs { views, shadows: none, index: "{run} json" }
 }
 
 fn texts_in(folder: Path) -> List<Text> {

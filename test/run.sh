@@ -54,3 +54,10 @@ expect_text err 'linked/sheet.svg is a link'
 ln -s linked/assets shortcut
 expect_exit 0 "$PROGRAM" cube.txt --out shortcut --scale 8
 expect_text linked/assets/sheet.json '"scale": 8'
+
+ln -s assets/sheet.ppm linked/sheet-shadows.ppm
+rm linked/sheet.*
+echo 'shadow #202020' > shadow.txt
+expect_exit 3 "$PROGRAM" cube.txt shadow.txt --out linked --split-shadows
+expect_text err 'linked/sheet-shadows.ppm is a link'
+test ! -e linked/sheet.svg
