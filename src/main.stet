@@ -92,6 +92,18 @@ fn index_in(folder: Path) -> Path { "{folder}/sheet.json" }
 fn save(folder: Path, outputs: Outputs, inputs: [cli.File]) {
   claim never uses files except [files.read, io.make_folders, io.lock, io.remove, io.save]
   claim before io.remove(_, _) { io.lock returned _ }
+
+  // Only the index and old shadow sheets are removed, and the index goes first.
+  claim before io.remove(path, is_durable) {
+    is_durable
+      and io.remove never failed
+      and if io.remove.calls.size == 0 {
+        path == index_in(folder)
+      } else {
+        outputs.shadows is none and (path == shadow_svg_in(folder) or path == shadow_ppm_in(folder))
+      }
+  }
+
   claim before io.save(_, _, _) {
     any io.remove(path, is_durable) returned _ { path == index_in(folder) and is_durable }
   }
@@ -128,6 +140,11 @@ fn save(folder: Path, outputs: Outputs, inputs: [cli.File]) {
   io.make_folders(folder)
   _lock = io.lock("{folder}/")
   io.remove(index_in(folder))
+  if outputs.shadows is none {
+    remove_old_sheet(shadow_svg_in(folder), inputs)
+    remove_old_sheet(shadow_ppm_in(folder), inputs)
+  }
+
   io.save(svg_in(folder), outputs.views.svg)
   io.save(ppm_in(folder), outputs.views.ppm)
   if outputs.shadows is some(shadows) {
@@ -136,6 +153,12 @@ fn save(folder: Path, outputs: Outputs, inputs: [cli.File]) {
   }
 
   io.save(index_in(folder), outputs.index)
+}
+
+// No save makes a link or a folder, and no sheet can be read as models, so those are left alone.
+fn remove_old_sheet(path: Path, inputs: [cli.File]) {
+  is_file = file_details.metadata(path, follow: false)?.kind == :file
+  if is_file and not inputs.any(input => io.is_same_file(input.path(), path)) { io.remove(path) }
 }
 
 fn show(catalog: Catalog, name: Str) {

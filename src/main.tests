@@ -246,7 +246,17 @@ test "a refused --split-shadows says why, and saves nothing" with scenarios {
   })
 }
 
-test "an input is never overwritten by shadows" with scenarios {
+test "a run without --split-shadows leaves no old shadow sheets beside its index" with scenarios {
+  with_tool(() => {
+    expect run_command("shades shadow bar -o out") == CommandResult {}
+    wanted = saved_files()
+    expect run_command("shades shadow cube -o out --split-shadows") == CommandResult {}
+    expect run_command("shades shadow bar -o out") == CommandResult {}
+    expect saved_files() == wanted and wanted[3..] == [none, none]
+  })
+}
+
+test "an input with a shadow sheet's name is never overwritten or removed" with scenarios {
   name = each("sheet-shadows.svg", "sheet-shadows.ppm")
   with_tool(() => {
     write_file(name, "model cube\nlayer\na\n")
@@ -255,6 +265,7 @@ test "an input is never overwritten by shadows" with scenarios {
       stderr: "sprites: {name} is an input, and would be overwritten\n",
     }
 
+    expect run_command("shades shadow {name} -o .") == CommandResult {}
     expect read_file(name) == "model cube\nlayer\na\n"
   })
 }
@@ -287,22 +298,26 @@ test "a folder that can't be made" with scenarios {
 }
 
 test "two runs at once don't mix their files" with scenarios {
-  with_tool(() => check_concurrent("shades cube -o out -s 1", "shades bar -o out -s 1"))
+  (first, second) = (each("", "shadow --split-shadows"), each("", "shadow --split-shadows"))
+  with_tool(() => {
+    check_concurrent("shades cube -o out -s 1 {first}", "shades bar -o out -s 1 {second}")
+  })
 }
 
 test "whatever fails, an index describes the sheets beside it" with scenarios {
+  (earlier, later) = (each("", "shadow --split-shadows"), each("", "shadow --split-shadows"))
   with_tool(() => {
-    expect run_command("shades bar -o out -s 1") == CommandResult {}
+    expect run_command("shades bar -o out -s 1 {later}") == CommandResult {}
     wanted = saved_files()
-    expect run_command("shades cube -o out -s 1") == CommandResult {}
+    expect run_command("shades cube -o out -s 1 {earlier}") == CommandResult {}
     before = saved_files()
 
-    outcome = simulate(() => run_command("shades bar -o out -s 1"))
+    outcome = simulate(() => run_command("shades bar -o out -s 1 {later}"))
     after = saved_files()
     if outcome.exit_code == 0 { expect after == wanted }
     expect after == before or after == wanted or read_file("out/sheet.json") is none
 
-    expect run_command("shades bar -o out -s 1") == CommandResult {}
+    expect run_command("shades bar -o out -s 1 {later}") == CommandResult {}
     expect saved_files() == wanted
   })
 }

@@ -61,3 +61,10 @@ echo 'shadow #202020' > shadow.txt
 expect_exit 3 "$PROGRAM" cube.txt shadow.txt --out linked --split-shadows
 expect_text err 'linked/sheet-shadows.ppm is a link'
 test ! -e linked/sheet.svg
+
+# A link or a folder with a shadow sheet's name doesn't stop a save without shadows, and is kept.
+mkdir linked/sheet-shadows.svg
+expect_exit 0 "$PROGRAM" cube.txt --out linked
+test -d linked/sheet-shadows.svg
+test -L linked/sheet-shadows.ppm
+test -s linked/assets/sheet.ppm
