@@ -4,6 +4,7 @@ import collections
 import itertools
 import json
 import os
+import pathlib
 import random
 import subprocess
 
@@ -80,10 +81,11 @@ def run(lines, *options):
     return subprocess.check_output([os.environ["PROGRAM"], "models.txt", *options], text=True).splitlines()
 
 
-def draw(lines, scale):
-    run(lines, "--out", "out", "--scale", str(scale))
-    with open("out/sheet.ppm", "rb") as sheet, open("out/sheet.json") as index:
-        return sheet.read(), json.load(index)["views"]
+def draw(lines, scale, options):
+    run(lines, "--out", "out", "--scale", str(scale), *options)
+    sheets = {path.name: path.read_bytes() for path in pathlib.Path("out").glob("*.ppm")}
+    with open("out/sheet.json") as index:
+        return sheets, json.load(index)["views"]
 
 
 def check(rng):
@@ -97,11 +99,12 @@ def check(rng):
         assert text == list(shown(name, pieces[name])), source
         retyped += text if kind == "model" else []
 
-    sheet, views = draw(source, scale)
-    for view in views:
-        if "frame" in view:
-            view["model"] += f".{view.pop('frame')}"
-    assert (sheet, views) == draw(retyped, scale), source
+    for options in [], ["--split-shadows"]:
+        sheets, views = draw(source, scale, options)
+        for view in views:
+            if "frame" in view:
+                view["model"] += f".{view.pop('frame')}"
+        assert (sheets, views) == draw(retyped, scale, options), source
 
 
 for seed in range(100):

@@ -9,6 +9,9 @@ printf 'model mast\nlayer x1000\na\n' > mast
 "$PROGRAM" shades mast --out mast.out --scale 2
 # A thousand sides of two pixels, a top of one, and the outline.
 grep -q '"height": 2003' mast.out/sheet.json
+"$PROGRAM" shades mast --out mast.out --scale 2 --split-shadows
+# The shadow is the base's two pixels, drawn out by 5/9 of an edge for each cube.
+grep -q '"width": 1113' mast.out/sheet.json
 
 head -n 1 shades > no_shadow
 "$PROGRAM" no_shadow mast --out mast.out --scale 32
@@ -22,6 +25,8 @@ for n in $(seq 1000); do
 done > many
 "$PROGRAM" shades many --out many.out --scale 2
 test "$(grep -c '"facing"' many.out/sheet.json)" = 8000
+"$PROGRAM" shades many --out many.out --scale 2 --split-shadows
+test "$(grep -c '"shadow"' many.out/sheet.json)" = 8000
 
 printf 'part p0\nlayer\na\n' > dot
 printf 'model slide\nlayer\naa\nput p0 at -127..128 0 127\n' > slide

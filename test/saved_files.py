@@ -31,31 +31,30 @@ def corners_model(width, depth, height):
     return [[row(z in (0, height - 1) and y in (0, depth - 1)) for y in range(depth)] for z in range(height)]
 
 
-def run(models, scale, shadow):
+def run(models, scale, shadow, *options):
     lines = [f"material {letter} {' '.join(ramp)}" for letter, ramp in RAMPS.items()]
     lines += [f"shadow {shadow}"] if shadow else []
     for name, layers in models.items():
         lines += [f"model {name}"] + [line for layer in layers for line in ["layer", *layer]]
     with open("models.txt", "w") as file:
         file.write("\n".join(lines))
-    subprocess.run([os.environ["PROGRAM"], "models.txt", "-o", "out", "-s", str(scale)], check=True)
+    subprocess.run([os.environ["PROGRAM"], "models.txt", "-o", "out", "-s", str(scale), *options], check=True)
     with open("out/sheet.json") as file:
         return json.load(file)
 
 
-def read_ppm(index):
-    with open("out/sheet.ppm", "rb") as file:
+def read_ppm(name, width, height, key):
+    with open(f"out/{name}.ppm", "rb") as file:
         magic, size, top, body = file.read().split(b"\n", 3)
-    width, height = index["width"], index["height"]
     assert (magic, size, top) == (b"P6", b"%d %d" % (width, height), b"255")
     assert len(body) == 3 * width * height
     colors = ("#" + body[at : at + 3].hex() for at in range(0, len(body), 3))
-    return {(at % width, at // width): c for at, c in enumerate(colors) if c != index["ppm_key"]}
+    return {(at % width, at // width): c for at, c in enumerate(colors) if c != key}
 
 
-def read_svg():
+def read_svg(name):
     pixels = {}
-    for path in ElementTree.parse("out/sheet.svg").getroot():
+    for path in ElementTree.parse(f"out/{name}.svg").getroot():
         for x, y, length in re.findall(r"M(\d+) (\d+)h(\d+)v1h-\3z", path.get("d")):
             pixels.update({(int(x) + i, int(y)): path.get("fill") for i in range(int(length))})
     return pixels
@@ -102,27 +101,49 @@ def project(layers, facing, scale, slack):
     return outlined, pixels_under(layers, [*ground, (edge * fall, -edge * fall / 2)], slack)
 
 
-def check(models, scale, shadow):
-    index = run(models, scale, shadow)
-    sheet = read_ppm(index)
-    assert sheet == read_svg()
-    assert set(sheet.values()) <= {shadow, *RAMPS["a"], *RAMPS["b"]}
-    assert [(v["model"], v["facing"]) for v in index["views"]] == list(itertools.product(models, FACINGS))
+def read_sprites(name, size, key, entries):
+    """Checks how a sheet is packed, and returns each entry's pixels, counted from its anchor."""
+    sheet = read_ppm(name, *size, key)
+    assert sheet == read_svg(name)
 
-    place_of_picture, place_of_pixel = {}, {}
-    for view in index["views"]:
-        place = left, top, width, height = view["x"], view["y"], view["width"], view["height"]
+    sprites, place_of_picture, place_of_pixel = [], {}, {}
+    for entry in entries:
+        place = left, top, width, height = entry["x"], entry["y"], entry["width"], entry["height"]
         cut = {}
         for x, y in itertools.product(range(width), range(height)):
-            assert place_of_pixel.setdefault((left + x, top + y), place) == place, view
+            assert place_of_pixel.setdefault((left + x, top + y), place) == place, entry
             if (left + x, top + y) in sheet:
                 cut[x, y] = sheet[left + x, top + y]
-        assert place_of_picture.setdefault(frozenset(cut.items()), place) == place, view
+        assert place_of_picture.setdefault(frozenset(cut.items()), place) == place, entry
 
-        columns, rows = zip(*cut)
-        assert (min(columns), min(rows), max(columns), max(rows)) == (0, 0, width - 1, height - 1), view
+        if cut:
+            columns, rows = zip(*cut)
+            assert (min(columns), min(rows), max(columns), max(rows)) == (0, 0, width - 1, height - 1), entry
+        else:
+            assert (width, height) == (0, 0), entry
+        sprites.append({(x - entry["anchor_x"], y - entry["anchor_y"]): c for (x, y), c in cut.items()})
+    assert sheet.keys() <= place_of_pixel.keys()
+    return sprites
 
-        shown = {(x - view["anchor_x"], y - view["anchor_y"]): c for (x, y), c in cut.items()}
+
+def read_views(index):
+    views = read_sprites("sheet", (index["width"], index["height"]), index["ppm_key"], index["views"])
+    assert all(views)
+    return views
+
+
+def read_shadows(index):
+    size, entries = (index["shadow_width"], index["shadow_height"]), [v["shadow"] for v in index["views"]]
+    return read_sprites("sheet-shadows", size, index["ppm_key"], entries)
+
+
+def check(models, scale, shadow):
+    index = run(models, scale, shadow)
+    assert [(v["model"], v["facing"]) for v in index["views"]] == list(itertools.product(models, FACINGS))
+
+    views, shadow_bounds = read_views(index), []
+    for view, shown in zip(index["views"], views):
+        assert set(shown.values()) <= {shadow, *RAMPS["a"], *RAMPS["b"]}
         (least, least_shadow), (most, most_shadow) = (
             project(models[view["model"]], view["facing"], scale, slack) for slack in (-1e-6, 1e-6)
         )
@@ -130,7 +151,25 @@ def check(models, scale, shadow):
         assert least <= body <= most, (scale, view)
         if shadow:
             assert least_shadow - body <= shown.keys() - body <= most_shadow, (scale, view)
-    assert sheet.keys() <= place_of_pixel.keys()
+        shadow_bounds.append((least_shadow, most_shadow))
+
+    if shadow:
+        check_split(models, scale, views, shadow_bounds)
+
+
+def check_split(models, scale, whole_views, shadow_bounds):
+    index = run(models, scale, SHADOW, "--split-shadows")
+    views, shadows = read_views(index), read_shadows(index)
+    assert [{**shadow, **view} for shadow, view in zip(shadows, views)] == whole_views, scale
+    for shadow, (least, most) in zip(shadows, shadow_bounds):
+        assert least <= shadow.keys() <= most and set(shadow.values()) <= {SHADOW}, scale
+    assert views == read_views(run(models, scale, None)), scale
+
+    # Paint changes neither the shadows nor their places, even if it makes more views match.
+    plain = {name: [[row.replace("b", "a") for row in rows] for rows in models[name]] for name in models}
+    repainted = run(plain, scale, SHADOW, "--split-shadows")
+    assert read_shadows(repainted) == shadows, scale
+    assert [v["shadow"] for v in repainted["views"]] == [v["shadow"] for v in index["views"]], scale
 
 
 rng = random.Random(1)
