@@ -4,7 +4,7 @@ part proofs/view
 import ./camera { Angle, Camera, Frame, Scale }
 import ./lighting
 import ./model { Model, Vector }
-import ./palette { Material, Palette }
+import ./palette { Material, Palette, Ramp }
 import ./picture { Color, Picture, Sprite }
 import ./projection { Pixel, Scene }
 import ./rays
@@ -30,7 +30,13 @@ type Surface { material: Material, steps_down: Size, depth: Int }
 pub type Content = whole_views | models_only | shadows_only
 
 pub fn Content.draw(self, model: Model, palette: Palette, scale: Scale, facing: Facing) -> Sprite {
+  spec scene = Scene { model, scale, facing }
   claim palette.covers(result.picture)
+  claim match self {
+    :whole_views => portrays(result, scene, palette)
+    :models_only => portrays(result, scene, Palette { ..palette, ground_shadow: none })
+    :shadows_only => is_shadow_of(result, scene, palette.ground_shadow)
+  }
 
   match self {
     :whole_views => draw(model, palette, scale, facing)
@@ -44,10 +50,29 @@ pub fn draw(model: Model, palette: Palette, scale: Scale, facing: Facing) -> Spr
   claim palette.covers(result.picture)
   claim portrays(result, Scene { model, scale, facing }, palette)
 
+  // The model's own pixels don't depend on the shadow.
+  claim every x: Int, y: Int {
+    if Scene { model, scale, facing }.touches(x, y) {
+      result.shows(x, y) == ink_at(
+        turn(model, facing),
+        Camera(turn(model, facing), scale, facing.angle),
+        palette.ramps,
+        x,
+        y,
+      )
+    }
+  }
+
   turned = turn(model, facing)
   camera = Camera(turned, scale, facing.angle)
   sprite = photograph(turned, camera, palette)
   proof portrays_both(sprite, camera.scene(turned), Scene { model, scale, facing }, palette)
+  prove every x: Int, y: Int {
+    camera.scene(turned).touches(x, y) == Scene { model, scale, facing }.touches(x, y)
+  } by {
+    turning_is_facing(camera.scene(turned), Scene { model, scale, facing }, x, y)
+  }
+
   sprite.trimmed()
 }
 
@@ -68,6 +93,9 @@ spec fn belongs(pixel: Color?, scene: Scene, palette: Palette, x: Int, y: Int) -
 
 // The model's whole shadow on the ground, including the part that its view hides.
 fn draw_shadow(model: Model, color: Color?, scale: Scale, facing: Facing) -> Sprite {
+  claim is_shadow_of(result, Scene { model, scale, facing }, color)
+  claim Palette { ground_shadow: color }.covers(result.picture)
+
   turned = turn(model, facing)
   camera = Camera(turned, scale, facing.angle)
   frame = camera.frame(has_shadow: true)
@@ -78,13 +106,61 @@ fn draw_shadow(model: Model, color: Color?, scale: Scale, facing: Facing) -> Spr
   })
 
   picture = Picture { width: frame.width, rows }
-  Sprite { picture, anchor_x: -frame.left, anchor_y: -frame.top }.trimmed()
+  sprite = Sprite { picture, anchor_x: -frame.left, anchor_y: -frame.top }
+  prove holds_all(frame, camera.scene(turned), true)
+  prove is_shadow_of(sprite, camera.scene(turned), color)
+  prove every x: Int, y: Int {
+    camera.scene(turned).shades(x, y) == Scene { model, scale, facing }.shades(x, y)
+  } by {
+    turning_is_facing(camera.scene(turned), Scene { model, scale, facing }, x, y)
+  }
+
+  sprite.trimmed()
+}
+
+// With its anchor on the ground point, the sprite shows all of the shadow and nothing else.
+spec fn is_shadow_of(sprite: Sprite, scene: Scene, color: Color?) -> Bool {
+  every x: Int, y: Int {
+    sprite.shows(x, y) == if scene.shades(x, y) { color } else { none }
+  }
 }
 
 fn is_ground_shadowed(model: Model, camera: Camera, x: Int, y: Int) -> Bool {
+  proved require camera.is_aimed_at(model)
+  claim result == camera.scene(model).shades(x, y)
+
   // A ray doesn't count the cell that it starts in, so a cube that stands here is looked for first.
   ground = camera.ground_at(x, y)
   model.cube(ground.over(camera.units)) is not none or lighting.is_in_shadow(model, camera, ground)
+}
+
+// Two models with cubes in the same cells have the same shadow, whatever they're made of.
+pub proof fn paint_keeps_shadows(
+  model: Model,
+  repainted: Model,
+  palette: Palette,
+  scale: Scale,
+  facing: Facing,
+) {
+  require model.width == repainted.width, model.depth == repainted.depth
+  require every cell: Vector { (model.cube(cell) is none) == (repainted.cube(cell) is none) }
+  claim if Content.shadows_only.draw(model, palette, scale, facing) returns before
+      and Content.shadows_only.draw(repainted, palette, scale, facing) returns after {
+    every x: Int, y: Int { before.shows(x, y) == after.shows(x, y) }
+  }
+
+  same_cells_same_shadow(Scene { model, scale, facing }, Scene { model: repainted, scale, facing })
+}
+
+// A shadow with its model drawn over it, on one anchor, is exactly the whole view.
+pub proof fn split_adds_up(model: Model, palette: Palette, scale: Scale, facing: Facing) {
+  claim if Content.whole_views.draw(model, palette, scale, facing) returns whole
+      and Content.models_only.draw(model, palette, scale, facing) returns alone
+      and Content.shadows_only.draw(model, palette, scale, facing) returns shadow {
+    every x: Int, y: Int {
+      whole.shows(x, y) == (alone.shows(x, y) else shadow.shows(x, y))
+    }
+  }
 }
 
 fn turn(model: Model, facing: Facing) -> Model {
@@ -105,6 +181,7 @@ fn photograph(model: Model, camera: Camera, palette: Palette) -> Sprite {
   proved require camera.is_aimed_at(model)
   claim palette.covers(result.picture)
   claim portrays(result, camera.scene(model), palette)
+  claim is_inked(result, model, camera, palette.ramps)
 
   has_shadow = palette.ground_shadow is not none
   frame = camera.frame(has_shadow)
@@ -118,6 +195,23 @@ fn photograph(model: Model, camera: Camera, palette: Palette) -> Sprite {
   prove are_sampled(samples, camera.scene(model), frame)
   prove every x: Int, y: Int {
     belongs(sprite.shows(x, y), camera.scene(model), palette, x, y)
+  }
+
+  prove every pixel: Pixel { is_found(samples, frame, model, camera, pixel) }
+
+  prove every x: Int, y: Int {
+    patch_in(samples, x - frame.left, y - frame.top) == patch_at(model, camera, x, y)
+  } by {
+    same_patch(samples, frame, model, camera, x, y)
+  }
+
+  prove every x: Int, y: Int {
+    if camera.scene(model).touches(x, y) {
+      frame.left <= x < frame.left + frame.width
+        and frame.top <= y < frame.top + frame.height
+        and (is_surface(samples, x - frame.left, y - frame.top)
+          or borders_surface(samples, x - frame.left, y - frame.top))
+    }
   }
 
   sprite
@@ -142,6 +236,13 @@ fn sample(model: Model, camera: Camera, x: Int, y: Int) -> Sample {
 fn paint(samples: [List<Sample>], width: Size, depth_jump: Int, palette: Palette) -> Picture {
   claim palette.covers(result)
   claim is_painted(result, samples, width, palette)
+  claim every y in 0..samples.size {
+    every x in 0..width {
+      if is_surface(samples, x, y) or borders_surface(samples, x, y) {
+        result.rows[y][x] == ink(patch_in(samples, x, y), depth_jump, palette.ramps)
+      }
+    }
+  }
 
   rows = List.filled_by(samples.size, y => {
     List.filled_by(
@@ -157,6 +258,7 @@ fn paint(samples: [List<Sample>], width: Size, depth_jump: Int, palette: Palette
 // front of it. Drawing outlines on the far side of a jump keeps thin posts from being eaten away.
 fn outliner(samples: [List<Sample>], x: Int, y: Int, depth_jump: Int) -> Material? {
   claim if not is_surface(samples, x, y) { (result is not none) == borders_surface(samples, x, y) }
+  claim result == patch_in(samples, x, y).outline(depth_jump)
 
   var nearest: Surface? = none
   for (column, row) in [(x, y + 1), (x - 1, y), (x + 1, y), (x, y - 1)] {

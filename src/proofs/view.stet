@@ -127,3 +127,115 @@ spec fn holds_all(frame: Frame, scene: Scene, has_shadow: Bool) -> Bool {
 spec fn holds(frame: Frame, scene: Scene, has_shadow: Bool, pixel: Pixel) -> Bool {
   frame.surrounds(pixel.x, pixel.y) or not scene.marks(pixel.x, pixel.y, has_shadow)
 }
+
+// Why a model looks the same with and without its shadow: each of its pixels gets its ink from five
+// rays, whatever the frame around them is.
+
+// What the rays found at a pixel and at its four neighbors.
+spec data Patch { own: Surface?, below: Surface?, left: Surface?, right: Surface?, above: Surface? }
+
+spec fn nearer(first: Surface?, second: Surface?) -> Surface? {
+  if first is some(a) and (second is not some(b) or a.depth <= b.depth) { first } else { second }
+}
+
+spec fn Patch.outline(self, depth_jump: Int) -> Material? {
+  front = try nearer(nearer(nearer(@below, @left), @right), @above)
+  if @own is some(own) and own.depth - front.depth <= depth_jump { none } else { front.material }
+}
+
+spec fn ink(patch: Patch, depth_jump: Int, ramps: Map<Material, Ramp>) -> Color? {
+  opaque
+  if patch.outline(depth_jump) is some(material) { return (try ramps.get(material))[0] }
+  own = try patch.own
+  ramp = try ramps.get(own.material)
+  ramp[max(ramp.size - 1 - own.steps_down, 0)]
+}
+
+spec fn surface_in(samples: [List<Sample>], x: Int, y: Int) -> Surface? {
+  is_inside = 0 <= y < samples.size and 0 <= x < samples[y].size
+  if is_inside and samples[y][x] is :surface(surface) { surface } else { none }
+}
+
+spec fn patch_in(samples: [List<Sample>], x: Int, y: Int) -> Patch {
+  Patch {
+    own: surface_in(samples, x, y),
+    below: surface_in(samples, x, y + 1),
+    left: surface_in(samples, x - 1, y),
+    right: surface_in(samples, x + 1, y),
+    above: surface_in(samples, x, y - 1),
+  }
+}
+
+spec fn surface_at(model: Model, camera: Camera, x: Int, y: Int) -> Surface? {
+  opaque
+  if not camera.is_aimed_at(model) or not camera.scene(model).covers(x, y) { return none }
+  if not (Int.min_value() <= x <= Int.max_value() and Int.min_value() <= y <= Int.max_value()) {
+    return none
+  }
+
+  if sample(model, camera, x, y) returns _ and sample(model, camera, x, y) is :surface(surface) {
+    surface
+  } else {
+    none
+  }
+}
+
+spec fn patch_at(model: Model, camera: Camera, x: Int, y: Int) -> Patch {
+  Patch {
+    own: surface_at(model, camera, x, y),
+    below: surface_at(model, camera, x, y + 1),
+    left: surface_at(model, camera, x - 1, y),
+    right: surface_at(model, camera, x + 1, y),
+    above: surface_at(model, camera, x, y - 1),
+  }
+}
+
+spec fn ink_at(model: Model, camera: Camera, ramps: Map<Material, Ramp>, x: Int, y: Int) -> Color? {
+  ink(patch_at(model, camera, x, y), camera.depth_jump(), ramps)
+}
+
+proof fn same_patch(
+  samples: [List<Sample>],
+  frame: Frame,
+  model: Model,
+  camera: Camera,
+  x: Int,
+  y: Int,
+) {
+  require every pixel: Pixel { is_found(samples, frame, model, camera, pixel) }
+  claim patch_in(samples, x - frame.left, y - frame.top) == patch_at(model, camera, x, y)
+
+  prove is_found(samples, frame, model, camera, Pixel { x, y })
+  prove is_found(samples, frame, model, camera, Pixel { x, y: y + 1 })
+  prove is_found(samples, frame, model, camera, Pixel { x: x - 1, y })
+  prove is_found(samples, frame, model, camera, Pixel { x: x + 1, y })
+  prove is_found(samples, frame, model, camera, Pixel { x, y: y - 1 })
+}
+
+spec fn is_found(
+  samples: [List<Sample>],
+  frame: Frame,
+  model: Model,
+  camera: Camera,
+  pixel: Pixel,
+) -> Bool {
+  surface_in(samples, pixel.x - frame.left, pixel.y - frame.top)
+    == surface_at(model, camera, pixel.x, pixel.y)
+}
+
+spec fn is_inked(sprite: Sprite, model: Model, camera: Camera, ramps: Map<Material, Ramp>) -> Bool {
+  every x: Int, y: Int {
+    if camera.scene(model).touches(x, y) {
+      sprite.shows(x, y) == ink_at(model, camera, ramps, x, y)
+    }
+  }
+}
+
+proof fn same_cells_same_shadow(a: Scene, b: Scene) {
+  require a.scale == b.scale, a.facing == b.facing
+  require a.model.width == b.model.width, a.model.depth == b.model.depth
+  require every cell: Vector { (a.model.cube(cell) is none) == (b.model.cube(cell) is none) }
+  claim every x: Int, y: Int { a.shades(x, y) == b.shades(x, y) }
+
+  prove every cell: Vector { a.block(cell) == b.block(cell) }
+}
