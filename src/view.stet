@@ -107,7 +107,6 @@ fn draw_shadow(model: Model, color: Color?, scale: Scale, facing: Facing) -> Spr
 
   picture = Picture { width: frame.width, rows }
   sprite = Sprite { picture, anchor_x: -frame.left, anchor_y: -frame.top }
-  prove holds_all(frame, camera.scene(turned), true)
   prove is_shadow_of(sprite, camera.scene(turned), color)
   prove every x: Int, y: Int {
     camera.scene(turned).shades(x, y) == Scene { model, scale, facing }.shades(x, y)
@@ -197,12 +196,8 @@ fn photograph(model: Model, camera: Camera, palette: Palette) -> Sprite {
     belongs(sprite.shows(x, y), camera.scene(model), palette, x, y)
   }
 
-  prove every pixel: Pixel { is_found(samples, frame, model, camera, pixel) }
-
   prove every x: Int, y: Int {
     patch_in(samples, x - frame.left, y - frame.top) == patch_at(model, camera, x, y)
-  } by {
-    same_patch(samples, frame, model, camera, x, y)
   }
 
   prove every x: Int, y: Int {

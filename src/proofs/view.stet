@@ -194,35 +194,6 @@ spec fn ink_at(model: Model, camera: Camera, ramps: Map<Material, Ramp>, x: Int,
   ink(patch_at(model, camera, x, y), camera.depth_jump(), ramps)
 }
 
-proof fn same_patch(
-  samples: [List<Sample>],
-  frame: Frame,
-  model: Model,
-  camera: Camera,
-  x: Int,
-  y: Int,
-) {
-  require every pixel: Pixel { is_found(samples, frame, model, camera, pixel) }
-  claim patch_in(samples, x - frame.left, y - frame.top) == patch_at(model, camera, x, y)
-
-  prove is_found(samples, frame, model, camera, Pixel { x, y })
-  prove is_found(samples, frame, model, camera, Pixel { x, y: y + 1 })
-  prove is_found(samples, frame, model, camera, Pixel { x: x - 1, y })
-  prove is_found(samples, frame, model, camera, Pixel { x: x + 1, y })
-  prove is_found(samples, frame, model, camera, Pixel { x, y: y - 1 })
-}
-
-spec fn is_found(
-  samples: [List<Sample>],
-  frame: Frame,
-  model: Model,
-  camera: Camera,
-  pixel: Pixel,
-) -> Bool {
-  surface_in(samples, pixel.x - frame.left, pixel.y - frame.top)
-    == surface_at(model, camera, pixel.x, pixel.y)
-}
-
 spec fn is_inked(sprite: Sprite, model: Model, camera: Camera, ramps: Map<Material, Ramp>) -> Bool {
   every x: Int, y: Int {
     if camera.scene(model).touches(x, y) {
@@ -236,6 +207,4 @@ proof fn same_cells_same_shadow(a: Scene, b: Scene) {
   require a.model.width == b.model.width, a.model.depth == b.model.depth
   require every cell: Vector { (a.model.cube(cell) is none) == (b.model.cube(cell) is none) }
   claim every x: Int, y: Int { a.shades(x, y) == b.shades(x, y) }
-
-  prove every cell: Vector { a.block(cell) == b.block(cell) }
 }
