@@ -129,6 +129,14 @@ test "a piece brings its frames, and they advance with the put's" with scenarios
   )
 }
 
+test "a turned row that spells a keyword is shown with air on each side" with scenarios {
+  letters = "material l 111101;material y 111121;material e 111131;material r 111141"
+  expect_shown(
+    "{letters};part back;layer;reyal;model m;put back facing north",
+    "model m;layer;.layer.",
+  )
+}
+
 test "a range of one number gives one frame" with scenarios {
   expect_shown("part dot;layer;a;model m;put dot at 1..1 0 0", "model m.0;layer;..a")
 }
