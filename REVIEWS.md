@@ -70,3 +70,82 @@ as a script might when it joins a folder and a `dirname`.
   back in.
 - 60 rounds of four saves at once, and 600 runs that were sent a signal at a random time, split and
   unsplit. No index was ever beside the wrong sheets.
+
+## 2027-01-07, a second look, at 8d86a10
+
+Two more bugs, both small. Neither loses data or breaks a rule that must always hold. The code hasn't
+changed since the review above, so its three bugs are still open.
+
+### Bugs, worst first
+
+**1. A drop of one cube is outlined behind an edge, but not beside one.** Draw this at scale 4:
+
+    material a 000000 333333 666666 999999 cccccc
+    model stud
+    layer
+    aaa
+    aaa
+    aaa
+    aaa
+    layer
+    ...
+    ...
+    ...
+    .a.
+
+Here are the south view's rows 5 to 2 pixels above the anchor, with one digit for each pixel's color.
+
+    Seen              Right
+    0cccc0000cccc0    0cccc0000cccc0
+    0cccccccccccc0    0ccc0cccc0ccc0
+    0cccccccccccc0    0ccc0cccc0ccc0
+    0ccc9999969cc0    0ccc9999969cc0
+
+- Right: the stud's top is a whole cube above the floor on its left and right too. NOTES.md gives an
+  outline to "a jump in depth as large as a drop of one cube". A stud of two cubes gets those sides.
+- Seen: the top runs into the floor, in the same shade, under a dark bar that joins nothing. So it is
+  at every scale from 2 to 32, and between the treads of stairs that are seen from the side. If you
+  like that look, it's NOTES.md that should change.
+
+**2. The mistake that's shown isn't always the first.** Draw this, whose second layer lacks a row:
+
+    material a 111111
+    model m
+    layer
+    aa
+    aa
+    layer
+    aa
+    layer
+    aa
+    aq
+
+- Right: line 6, the short layer. NOTES.md says that "only the first mistake is shown".
+- Seen: line 10, the `q`. Line 6 is reported once that's mended. Both are real mistakes, so this only
+  changes the order in which they're found.
+
+### For the owner to decide
+- **A private index doesn't stay private.** After `chmod 600` on all three files, the next save leaves
+  the sheets at 600 and the index, with its models' names, at 644. NOTES.md says so.
+
+### Tried, with nothing else found
+- Outlines, crevices and shades of 660,000 pixels of random models, against a separate renderer, at
+  scales 1 to 9 and 12. No outline was false or had the wrong material, and the only missing ones were
+  bug 1. Where a pixel's middle is exactly on a boundary, I accepted either side. 55 shades still
+  differed, all on a cube's edge in a straight view at an odd scale, like bug 2 of the review above.
+- 6,000 copies of the examples with one or two typing slips, and each kind of line ending, against a
+  separate reader. They agreed on which files have a mistake, and on its line but for 25 cases of bug 2.
+- 128 random files, over every scale, against builds from before parts and from before split shadows.
+  The three files were the same, byte for byte, and stayed so when the grids were padded with air.
+  Models that look the same after a quarter turn never took more than two places.
+- The SVGs in Chromium, up to one of 96 MB. Each matched its PPM. README.md's `draw`, given the
+  warehouse's split sheets, made exactly the unsplit views.
+- 1,850 saves with an I/O error, a full disk or a kill at one system call, taking each in turn, over
+  split and unsplit folders. No index was beside the wrong sheets, exit 0 always meant a whole save,
+  and the next run mended the folder and left no stray file.
+- 5,000 models, a typed grid of 128 cubes a side, and parts nested 500 deep each took under 4 s. A room
+  of 3,500 puts with 30 frames took 27 s, for 47 million pixels. Views filled 61% to 96% of a sheet.
+- About 35 odd paths and outputs, with links, `..`, bytes that aren't UTF-8, and a full standard output.
+  `--out new/../o`, where there's no `new`, is fairly refused, but its message blames package.stet.
+
+I ran as root, so I didn't try a folder that can't be written.
