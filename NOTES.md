@@ -1,10 +1,7 @@
 # Notes
 
 ## Open questions about the spec
-- **Should a save without `--split-shadows` remove an earlier run's shadow sheets?** The ticket doesn't
-  say. The new index wouldn't describe them, which breaks rule 6. So it removes `sheet-shadows.svg` and
-  `sheet-shadows.ppm` from the folder, whoever made them. It leaves an input, a link or a folder that
-  has one of those names.
+None.
 
 ## Rules that must always hold
 1. Every visible pixel is one of the shades that I supplied.
@@ -57,4 +54,6 @@
 - A save that fails or is cut short may leave sheets with no index, until the command is run again.
 - A save is refused, and changes nothing, if a file that it would write is a symbolic link. The
   folder itself may be one.
+- A save without `--split-shadows` removes `sheet-shadows.svg` and `sheet-shadows.ppm`, whoever made
+  them. It leaves an input, a link or a folder that has one of those names.
 - A save keeps the sheets' permissions, but the index gets those of a new file.
