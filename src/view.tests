@@ -234,6 +234,12 @@ test "a mast with no ground shadow is drawn on a narrow picture" {
   expect photograph(mast, Camera(mast, 4, :straight), palette).picture.width <= 7
 }
 
+fn expect_little_trimmed(drawn: Sprite) {
+  kept = drawn.trimmed()
+  expect drawn.picture.width <= kept.picture.width + 4
+  expect drawn.picture.height() <= kept.picture.height() + 4
+}
+
 type Height = Int where 1 <= it <= 30
 
 test "a solid model is drawn on little more than the pixels that are kept" (
@@ -244,10 +250,27 @@ test "a solid model is drawn on little more than the pixels that are kept" (
 ) {
   palette = Palette { ramps: Map.of_pairs([('a', [0])]), ground_shadow }
   model = Model(size.0, size.1, size.2, _ => 'a')
-  drawn = photograph(model, Camera(model, scale, angle), palette)
-  kept = drawn.trimmed()
-  expect drawn.picture.width <= kept.picture.width + 4
-  expect drawn.picture.height() <= kept.picture.height() + 4
+  expect_little_trimmed(photograph(model, Camera(model, scale, angle), palette))
+}
+
+type Air = Int where 0 <= it <= 12
+
+test "the air around a model adds no pixels to draw" (
+  size: (Side, Side, Side),
+  before: (Air, Air, Air),
+  after: (Air, Air, Air),
+  scale: SmallScale,
+  facing: Facing,
+) {
+  (width, depth, height) = (before.0 + size.0, before.1 + size.1, before.2 + size.2)
+  block = Model(size.0, size.1, size.2, _ => 'a')
+  padded = Model(width + after.0, depth + after.1, height + after.2, cell => {
+    block.cube(cell.minus(Vector { x: before.0, y: before.1, z: before.2 }))
+  })
+
+  model = turn(padded, facing)
+  palette = Palette { ramps: Map.of_pairs([('a', [0])]) }
+  expect_little_trimmed(photograph(model, Camera(model, scale, facing.angle), palette))
 }
 
 // The color of each visible pixel, counted from the anchor, after drawing these in turn.

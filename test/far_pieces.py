@@ -2,6 +2,7 @@
 """Checks that a view takes about as long to draw however far it is from its anchor."""
 import os
 import pathlib
+import random
 import resource
 import subprocess
 
@@ -35,3 +36,24 @@ for split in [], ["--split-shadows"]:
 
 check(CRATE, still("crate", 101), ["model rise", "put crate at 0..-100 0 0..100"], "-s", "16", "--split-shadows")
 check(LIFT, still("truck", 101), ["model drive", "put truck at 0..100 0..100 0"], "-s", "8")
+
+
+def random_trip(rng):
+    """Returns up to 12 frames or models of the crate, which gets far by a put or by typed air."""
+    x, y = (rng.choice([-1, 1]) * rng.randint(40, 110) for _ in range(2))
+    z, facing = rng.randint(0, 110), rng.choice(["south", "east", "north", "west"])
+    slide = f"put crate facing {facing} at {x}..{x + 11} {y} {z}"
+    air = ["." * 2 * abs(x)] * 2 * abs(y)
+    typed = [f"layer x{z + 1}", *air, "layer x2", *("aa" + row[2:] for row in air[:2]), *air[2:]]
+    return rng.choice([
+        ["model trip", slide],
+        ["part arm", slide, "model trip", f"put arm facing {facing}"],
+        ["model trip", "layer x100", *air, slide],
+        ["part typed", *typed, *still("typed", 12)],
+        ["model typed", *typed],
+    ])
+
+
+rng = random.Random(1)
+for _ in range(16):
+    check(CRATE, still("crate", 12), random_trip(rng), *rng.choice([[], ["--split-shadows"]]))
