@@ -25,14 +25,50 @@ pub fn Vector.over(self, divisor: Int) -> Vector {
 
 pub data Cube { cell: Vector, material: Material }
 
+// A box of cells, from `low` up to but not including `high`.
+pub data Extent { low: Vector, high: Vector }
+  where 0 <= low.x <= high.x, 0 <= low.y <= high.y, 0 <= low.z <= high.z
+
+const no_cells = Extent { low: Vector { x: 0, y: 0, z: 0 }, high: Vector { x: 0, y: 0, z: 0 } }
+
+pub fn Extent.holds(self, cell: Vector) -> Bool {
+  @low.x <= cell.x < @high.x and @low.y <= cell.y < @high.y and @low.z <= cell.z < @high.z
+}
+
+fn Extent.size(self) -> Vector { @high.minus(@low) }
+
+pub fn Extent.moved_by(self, shift: Vector) -> Extent {
+  Extent { low: @low.plus(shift), high: @high.plus(shift) }
+}
+
+// The smallest box that holds this one's cells and one more.
+pub fn Extent.including(self, cell: Vector) -> Extent {
+  next = cell.plus(Vector { x: 1, y: 1, z: 1 })
+  if @low == @high { return Extent { low: cell, high: next } }
+  Extent {
+    low: Vector { x: min(@low.x, cell.x), y: min(@low.y, cell.y), z: min(@low.z, cell.z) },
+    high: Vector { x: max(@high.x, next.x), y: max(@high.y, next.y), z: max(@high.z, next.z) },
+  }
+}
+
+// Where a cell comes in a list of them all, by layer and then by row.
+fn Extent.place_of(self, cell: Vector) -> Int {
+  (size, offset) = (@size(), cell.minus(@low))
+  (offset.z * size.y + offset.y) * size.x + offset.x
+}
+
+// Only the extent is stored and drawn, so the air around it takes no memory or time.
 pub type Model {
   pub readonly width: Size,
   pub readonly depth: Size,
   pub readonly height: Size,
+  pub readonly extent: Extent,  // Every cube is inside it.
   cubes: List<Material?>,
 }
-  claim @cubes.size == @height * @depth * @width
+  claim @extent.high.x <= @width and @extent.high.y <= @depth and @extent.high.z <= @height
+  claim @cubes.size == @extent.size().z * @extent.size().y * @extent.size().x
 
+// Its extent is the smallest that holds its cubes.
 pub fn Model.new(
   width: Size,
   depth: Size,
@@ -42,6 +78,54 @@ pub fn Model.new(
   claim result.width == width and result.depth == depth and result.height == height
   claim every cell: Vector {
     if result.encloses(cell) { result.cube(cell) == cube_at(cell) }
+  }
+
+  var extent = no_cells
+  for z in 0..height {
+    for y in 0..depth {
+      for x in 0..width {
+        cell = Vector { x, y, z }
+        if not extent.holds(cell) and cube_at(cell) is not none { extent = extent.including(cell) }
+      }
+    }
+  }
+
+  Model.within(extent, width, depth, height, cube_at)
+}
+
+// A model that's air outside this extent.
+pub fn Model.within(
+  extent: Extent,
+  width: Size,
+  depth: Size,
+  height: Size,
+  cube_at: fn(Vector) -> Material?,
+) -> Model {
+  require extent.high.x <= width, extent.high.y <= depth, extent.high.z <= height
+  claim result.width == width and result.depth == depth and result.height == height
+  claim result.extent == extent
+  claim every cell: Vector {
+    if extent.holds(cell) { result.cube(cell) == cube_at(cell) }
+  }
+
+  size = extent.size()
+  cubes = list_cells(size.x, size.y, size.z, offset => cube_at(extent.low.plus(offset)))
+  Model { width, depth, height, extent, cubes }
+}
+
+fn list_cells(
+  width: Size,
+  depth: Size,
+  height: Size,
+  cube_at: fn(Vector) -> Material?,
+) -> List<Material?> {
+  claim result.size == height * depth * width
+  claim every cell: Vector {
+    if 0 <= cell.x < width and 0 <= cell.y < depth and 0 <= cell.z < height {
+      result[(cell.z * depth + cell.y) * width + cell.x] == cube_at(cell)
+    }
+  } by {
+    finds_cell(cell, width, depth, height)
   }
 
   var cubes = List<Material?>()
@@ -63,15 +147,7 @@ pub fn Model.new(
     }
   }
 
-  prove every cell: Vector {
-    if 0 <= cell.x < width and 0 <= cell.y < depth and 0 <= cell.z < height {
-      cubes[(cell.z * depth + cell.y) * width + cell.x] == cube_at(cell)
-    }
-  } by {
-    finds_cell(cell, width, depth, height)
-  }
-
-  Model { width, depth, height, cubes }
+  cubes
 }
 
 // The cell whose cube is at this place in the list.
@@ -96,20 +172,19 @@ pub spec fn Model.encloses(self, cell: Vector) -> Bool {
 // Everything outside the box is air.
 pub fn Model.cube(self, cell: Vector) -> Material? {
   claim never panics
-  claim if result is not none { @encloses(cell) }
+  claim if result is not none { @encloses(cell) and @extent.holds(cell) }
 
-  is_inside = 0 <= cell.x < @width and 0 <= cell.y < @depth and 0 <= cell.z < @height
-  if is_inside { @cubes[(cell.z * @depth + cell.y) * @width + cell.x] } else { none }
+  if @extent.holds(cell) { @cubes[@extent.place_of(cell)] } else { none }
 }
 
 pub fn Model.set(edit self, cell: Vector, material: Material) {
-  require 0 <= cell.x < @width, 0 <= cell.y < @depth, 0 <= cell.z < @height
+  require @extent.holds(cell)
   claim @width == old @width and @depth == old @depth and @height == old @height
   claim every other: Vector {
     @cube(other) == if other == cell { material } else { (old self).cube(other) }
   }
 
-  @cubes[(cell.z * @depth + cell.y) * @width + cell.x] = material
+  @cubes[@extent.place_of(cell)] = material
 }
 
 // Each cell that isn't air, with its material.
@@ -121,17 +196,18 @@ pub fn Model.cube_list(self) -> List<Cube> {
     }
   }
 
+  size = @extent.size()
   var found = List<Cube>()
   for at, cube in @cubes {
     invariant every cell: Vector {
-      if @cube(cell) is not none and (cell.z * @depth + cell.y) * @width + cell.x < at {
+      if @cube(cell) is not none and @extent.place_of(cell) < at {
         any listed in found { listed.cell == cell }
       }
     }
 
     if cube is some(material) {
-      cell = Vector { x: at % @width, y: at / @width % @depth, z: at / @width / @depth }
-      found.push(Cube { cell, material })
+      offset = Vector { x: at % size.x, y: at / size.x % size.y, z: at / size.x / size.y }
+      found.push(Cube { cell: @extent.low.plus(offset), material })
     }
   }
 
@@ -142,7 +218,13 @@ pub fn Model.cube_list(self) -> List<Cube> {
 pub fn Model.turned(self) -> Model {
   claim result.is_turn_of(self)
 
-  Model(@depth, @width, @height, cell => @cube(Vector {
+  Extent { low, high } = @extent
+  extent = Extent {
+    low: Vector { ..low, x: @depth - high.y, y: low.x },
+    high: Vector { ..high, x: @depth - low.y, y: high.x },
+  }
+
+  Model.within(extent, @depth, @width, @height, cell => @cube(Vector {
     ..cell,
     x: cell.y,
     y: @depth - 1 - cell.x,

@@ -22,3 +22,28 @@ test "four turns change nothing" (width: Side, depth: Side) {
   model = lettered(width, depth)
   expect model.turned().turned().turned().turned() == model
 }
+
+type Place = Int where 0 <= it <= 3
+
+test "a model stores only the smallest box around its cubes, however it's turned" (
+  places: List<(Place, Place, Place)>,
+) {
+  if places.is_empty() { return }
+  var model = Model(4, 6, 5, cell => {
+    if places.any(place => cell == Vector { x: place.0, y: place.1, z: place.2 }) {
+      'a'
+    } else {
+      none
+    }
+  })
+
+  for _ in 0..4 {
+    cells = model.cube_list().map(cube => cube.cell)
+    expect cells.size == Set.of(places).size
+    Extent { low, high } = model.extent
+    expect cells.any(cell => cell.x == low.x) and cells.any(cell => cell.x == high.x - 1)
+    expect cells.any(cell => cell.y == low.y) and cells.any(cell => cell.y == high.y - 1)
+    expect cells.any(cell => cell.z == low.z) and cells.any(cell => cell.z == high.z - 1)
+    model = model.turned()
+  }
+}

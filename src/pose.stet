@@ -110,7 +110,8 @@ fn Pose.is_in_reach(self, cell: Vector) -> Bool {
   max(x.abs(), y.abs()) < 2 * max_reach and cell.z < max_reach
 }
 
-// Grows the grid just enough to hold these cubes, whose cells are counted from the base's corner.
+// Grows the grid and its extent just enough to hold these cubes, whose cells are counted from the
+// base's corner.
 fn Pose.make_room(edit self, cubes: [Cube]) {
   claim @has_base_of(old self)
   claim every spot: Spot { @cube_at(spot) == (old self).cube_at(spot) }
@@ -122,9 +123,13 @@ fn Pose.make_room(edit self, cubes: [Cube]) {
     height = max(height, cell.z + 1)
   }
 
-  if corner == @corner and height == @grid.height { return }
   shift = corner.minus(@corner)
-  grid = Model(
+  var extent = @grid.extent.moved_by(shift)
+  for Cube { cell, .. } in cubes { extent = extent.including(cell.plus(corner)) }
+
+  if corner == @corner and extent == @grid.extent { return }
+  grid = Model.within(
+    extent,
     @base_width + 2 * corner.x,
     @base_depth + 2 * corner.y,
     height,

@@ -48,6 +48,18 @@ fn fits(take host: Pose, placement: Placement) -> Bool {
 type Near = Int where -6 <= it <= 6
 type SmallScale = Int where 1 <= it <= 7
 
+test "a put on a base of air stores only its own cubes" (
+  x: Near,
+  y: Near,
+  z: Near,
+  heading: Heading,
+) {
+  var host = Pose(Model(5, 4, 3, _ => none))
+  host.put(block(2, 1, 'b'), placed(x, y, z.abs(), heading))
+  size = host.grid.extent.high.minus(host.grid.extent.low)
+  expect size.x * size.y * size.z == 2
+}
+
 test "a put moves no pixel of the rest of the model" (
   x: Near,
   y: Near,

@@ -2,7 +2,7 @@
 // roughen an edge or make two views of a symmetric model differ.
 part proofs/rays
 
-import ./model { Model, Vector }
+import ./model { Extent, Model, Vector }
 import ./palette { Material }
 
 // Points are measured from the model's front left bottom corner, with `units` to a cube's edge.
@@ -18,35 +18,36 @@ pub data Hit {
 type Axis {
   cell: Int,
   step: Int,
-  size: Size,
+  low: Int,  // The model's cubes are from this cell up to, but not including, `high`.
+  high: Int,
   next_crossing: Int,  // The time at which the ray leaves this cell.
   period: Int,         // The time that it takes to cross a whole cell.
 }
 
 // The ray moves by its direction once in `ticks`, which every speed has to divide.
-fn Axis.new(origin: Int, speed: Int, size: Size, units: Int, ticks: Int) -> Axis {
+fn Axis.new(origin: Int, speed: Int, low: Int, high: Int, units: Int, ticks: Int) -> Axis {
   cell = origin.floor_div(units)
   if speed == 0 {
-    return Axis { cell, step: 0, size, next_crossing: Int.max_value(), period: 0 }
+    return Axis { cell, step: 0, low, high, next_crossing: Int.max_value(), period: 0 }
   }
 
   pace = ticks / speed.abs()
   distance = if speed > 0 { (cell + 1) * units - origin } else { origin - cell * units }
-  Axis { cell, step: speed.sign(), size, next_crossing: distance * pace, period: units * pace }
+  Axis { cell, step: speed.sign(), low, high, next_crossing: distance * pace, period: units * pace }
 }
 
 fn Axis.is_past_model(self) -> Bool {
-  (@cell < 0 and @step <= 0) or (@cell >= @size and @step >= 0)
+  (@cell < @low and @step <= 0) or (@cell >= @high and @step >= 0)
 }
 
 // The time at which the ray comes within the model's extent on this axis, if it's heading for it.
 fn Axis.arrival(self) -> Int {
   claim every track: Track {
-    if @follows(track) and @cell == track.start() { track.arrives(@size, result) }
+    if @follows(track) and @cell == track.start() { track.arrives(@low, @high, result) }
   }
 
-  if @cell < 0 and @step > 0 { return @next_crossing + (-1 - @cell) * @period }
-  if @cell >= @size and @step < 0 { return @next_crossing + (@cell - @size) * @period }
+  if @cell < @low and @step > 0 { return @next_crossing + (@low - 1 - @cell) * @period }
+  if @cell >= @high and @step < 0 { return @next_crossing + (@cell - @high) * @period }
   0
 }
 
@@ -83,17 +84,18 @@ pub fn trace(model: Model, ray: Ray) -> Hit? {
   claim (result is not none) == any cell: Vector { ray.strikes(model, cell) }
 
   Ray { origin, direction, units } = ray
+  Extent { low, high } = model.extent
   ticks = max(direction.x.abs(), 1) * max(direction.y.abs(), 1) * direction.z.abs()
-  var x = Axis(origin.x, direction.x, model.width, units, ticks)
-  var y = Axis(origin.y, direction.y, model.depth, units, ticks)
-  var z = Axis(origin.z, direction.z, model.height, units, ticks)
+  var x = Axis(origin.x, direction.x, low.x, high.x, units, ticks)
+  var y = Axis(origin.y, direction.y, low.y, high.y, units, ticks)
+  var z = Axis(origin.z, direction.z, low.z, high.z, units, ticks)
   proof paces_are_positive(ray)
   prove x.follows(ray.along_x()) and y.follows(ray.along_y()) and z.follows(ray.along_z())
   prove x.cell == ray.along_x().start()
     and y.cell == ray.along_y().start()
     and z.cell == ray.along_z().start()
 
-  // There's only air until the ray has reached the model on all three axes.
+  // There's only air until the ray has reached the model's extent on all three axes.
   arrival = max(x.arrival(), max(y.arrival(), z.arrival()))
   x.skip_to(arrival)
   y.skip_to(arrival)
@@ -110,7 +112,8 @@ pub fn trace(model: Model, ray: Ray) -> Hit? {
 
   while not (x.is_past_model() or y.is_past_model() or z.is_past_model()) {
     invariant x.follows(ray.along_x()) and y.follows(ray.along_y()) and z.follows(ray.along_z())
-    invariant x.size == model.width and y.size == model.depth and z.size == model.height
+    invariant x.low == low.x and y.low == low.y and z.low == low.z
+    invariant x.high == high.x and y.high == high.y and z.high == high.z
     invariant ray.passes(Vector { x: x.cell, y: y.cell, z: z.cell })
     invariant every target: Vector {
       if ray.strikes(model, target) { lies_ahead(ray, target, x.cell, y.cell, z.cell) }

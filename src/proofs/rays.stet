@@ -74,10 +74,10 @@ proof fn step_skips_nothing(ray: Ray, from: Vector, to: Vector, target: Vector) 
   time_goes_on(ray.along_z(), from.z, target.z)
 }
 
-// Before this time, the axis isn't at any cell of the model.
-spec fn Track.arrives(self, size: Int, time: Int) -> Bool {
+// Before this time, the axis isn't at any cell from `low` up to `high`.
+spec fn Track.arrives(self, low: Int, high: Int, time: Int) -> Bool {
   time == 0
-    or (not (0 <= @start() < size) and every cell in 0..size {
+    or (not (low <= @start() < high) and every cell in low..high {
       if @leads(@start(), cell) { time <= @enters(cell) }
     })
 }
@@ -95,9 +95,9 @@ proof fn skipped_only_air(
   require x.follows(ray.along_x()), x.is_at(ray.along_x(), time)
   require y.follows(ray.along_y()), y.is_at(ray.along_y(), time)
   require z.follows(ray.along_z()), z.is_at(ray.along_z(), time)
-  require ray.along_x().arrives(model.width, time)
-    or ray.along_y().arrives(model.depth, time)
-    or ray.along_z().arrives(model.height, time)
+  require ray.along_x().arrives(model.extent.low.x, model.extent.high.x, time)
+    or ray.along_y().arrives(model.extent.low.y, model.extent.high.y, time)
+    or ray.along_z().arrives(model.extent.low.z, model.extent.high.z, time)
   claim lies_ahead(ray, target, x.cell, y.cell, z.cell)
 
   tx = ray.along_x()
