@@ -2,7 +2,7 @@
 // suit the pixel grid, so that diagonal edges step two across for one up, as drawn ones do.
 part proofs/camera
 
-import ./model { Model, Vector }
+import ./model { Extent, Model, Vector }
 import ./projection { Pixel, Scene }
 import ./rays { Ray }
 
@@ -124,15 +124,6 @@ pub fn Camera.ground_at(self, x: Int, y: Int) -> Vector {
     finds_shadow(self, model, cell, x, y, result)
   }
 
-  // A point that's under a cube has that cube in the pixel above it.
-  claim every model: Model, cell: Vector {
-    if @is_aimed_at(model) and @sunward(result).starts_in(cell) {
-      @scene(model).block(cell).covers(x, y - 1)
-    }
-  } by {
-    is_under_cube(self, model, cell, x, y, result)
-  }
-
   (across, away) = (2 * x + 1, -(2 * y + 1))  // In half pixels.
   @pivot.plus(match @angle {
     // A diagonal ray between two cubes meets the left one. The 1 makes a straight ray do so too.
@@ -165,35 +156,46 @@ pub fn Camera.ray(self, x: Int, y: Int) -> Ray {
 // A rectangle of pixels, counted from the anchor.
 pub data Frame { left: Int, top: Int, width: Size, height: Size }
 
+pub spec fn Frame.holds(self, x: Int, y: Int) -> Bool {
+  @left <= x < @left + @width and @top <= y < @top + @height
+}
+
 // The frame holds this pixel and those around it.
 pub spec fn Frame.surrounds(self, x: Int, y: Int) -> Bool {
   @left < x < @left + @width - 1 and @top < y < @top + @height - 1
 }
 
-// The pixels that the model's box and any shadow cover, and one more all around for the outline.
-pub fn Camera.frame(self, has_shadow: Bool) -> Frame {
-  claim every model: Model, pixel: Pixel {
-    if @is_aimed_at(model) and @scene(model).marks(pixel.x, pixel.y, has_shadow) {
-      result.surrounds(pixel.x, pixel.y)
-    }
-  } by {
-    spanning_surrounds(result, self, model, has_shadow, pixel.x, pixel.y)
+// The pixels that the model's extent covers, and one more all around for the outline.
+pub fn Camera.frame(self, model: Model) -> Frame {
+  proved require @is_aimed_at(model)
+  claim every pixel: Pixel {
+    if @scene(model).covers(pixel.x, pixel.y) { result.surrounds(pixel.x, pixel.y) }
   }
 
-  casting_height = if has_shadow { @corner.z } else { 0 }
-  shadow_reach = Vector { ..@sun, z: 0 }.times(-casting_height).over(@sun.z)
-  base = @base_moved_by(Vector { x: 0, y: 0, z: 0 })
-  lid = @base_moved_by(Vector { x: 0, y: 0, z: @corner.z })
-  shadow = @base_moved_by(shadow_reach)
-  Bounds { left, top, right, bottom } = base.joined(lid).joined(shadow)
-  frame = Frame { left: left - 1, top: top - 1, width: right - left + 3, height: bottom - top + 3 }
-  prove every model: Model {
-    if @is_aimed_at(model) { frame.spans(@reach(model, has_shadow)) }
-  } by {
-    bounds_span_reach(self, model, has_shadow, shadow_reach, base, lid, shadow)
+  Extent { low, high } = model.extent
+  floor = @base_moved_by(model.extent, Vector { x: 0, y: 0, z: low.z * @units })
+  lid = @base_moved_by(model.extent, Vector { x: 0, y: 0, z: high.z * @units })
+  proof surrounds_cubes(self, model, floor, lid)
+  floor.joined(lid).frame(margin: 1)
+}
+
+// The pixels that the extent's shadow covers on the ground.
+pub fn Camera.shadow_frame(self, model: Model) -> Frame {
+  proved require @is_aimed_at(model)
+  claim every pixel: Pixel {
+    if @scene(model).shades(pixel.x, pixel.y) { result.holds(pixel.x, pixel.y) }
   }
 
-  frame
+  Extent { low, high } = model.extent
+  floor = @base_moved_by(model.extent, @shadow_offset(low.z))
+  lid = @base_moved_by(model.extent, @shadow_offset(high.z))
+  proof surrounds_shadow(self, model, floor, lid)
+  floor.joined(lid).frame(margin: 0)
+}
+
+// How far a shadow falls from the ground under a point that's so many layers up.
+fn Camera.shadow_offset(self, layers: Int) -> Vector {
+  Vector { ..@sun, z: 0 }.times(-layers * @units).over(@sun.z)
 }
 
 // The outermost columns and rows of some pixels.
@@ -208,17 +210,25 @@ fn Bounds.joined(self, other: Bounds) -> Bounds {
   }
 }
 
-// From either angle, the base's back left corner is leftmost and its front right one is rightmost.
-// The back right one is highest, and the front left one is lowest.
-fn Camera.base_moved_by(self, offset: Vector) -> Bounds {
+fn Bounds.frame(self, margin: Size) -> Frame {
+  (left, top) = (@left - margin, @top - margin)
+  Frame { left, top, width: @right + margin + 1 - left, height: @bottom + margin + 1 - top }
+}
+
+// The base is the ground under the extent. From either angle, its back left corner is leftmost and
+// its front right one is rightmost. The back right one is highest, and the front left one is
+// lowest.
+fn Camera.base_moved_by(self, extent: Extent, offset: Vector) -> Bounds {
   claim every layers: Int {
-    if offset.z == layers * @units { @bounds_base(offset, layers, result) }
+    if offset.z == layers * @units { @bounds_base(extent, offset.x, offset.y, layers, result) }
   }
 
+  near = Vector { ..extent.low, z: 0 }.times(@units).plus(offset)
+  far = Vector { ..extent.high, z: 0 }.times(@units).plus(offset)
   Bounds {
-    left: @pixel_of(offset.plus(Vector { x: 0, y: @corner.y, z: 0 })).0,
-    top: @pixel_of(offset.plus(Vector { ..@corner, z: 0 })).1,
-    right: @pixel_of(offset.plus(Vector { x: @corner.x, y: 0, z: 0 })).0,
-    bottom: @pixel_of(offset).1,
+    left: @pixel_of(Vector { ..near, y: far.y }).0,
+    top: @pixel_of(far).1,
+    right: @pixel_of(Vector { ..near, x: far.x }).0,
+    bottom: @pixel_of(near).1,
   }
 }

@@ -53,8 +53,10 @@ pub fn Extent.including(self, cell: Vector) -> Extent {
 
 // Where a cell comes in a list of them all, by layer and then by row.
 fn Extent.place_of(self, cell: Vector) -> Int {
-  (size, offset) = (@size(), cell.minus(@low))
-  (offset.z * size.y + offset.y) * size.x + offset.x
+  require @holds(cell)
+
+  (x, y, z) = (cell.x - @low.x, cell.y - @low.y, cell.z - @low.z)
+  (z * (@high.y - @low.y) + y) * (@high.x - @low.x) + x
 }
 
 // Only the extent is stored and drawn, so the air around it takes no memory or time.

@@ -12,7 +12,7 @@ pub fn Picture.clear(width: Size, height: Size) -> Picture {
 
 pub fn Picture.height(self) -> Size { @rows.size }
 
-// Copies another picture over this one, with its top left corner at (left, top).
+// Draws another picture's visible pixels over this one, with its top left corner at (left, top).
 pub fn Picture.paste(edit self, other: Picture, left: Size, top: Size) {
   require left + other.width <= @width, top + other.rows.size <= @rows.size
   claim @width == old @width and @rows.size == old @rows.size
@@ -20,7 +20,7 @@ pub fn Picture.paste(edit self, other: Picture, left: Size, top: Size) {
     every x in 0..@width {
       @rows[y][x]
         == if left <= x < left + other.width and top <= y < top + other.rows.size {
-          other.rows[y - top][x - left]
+          other.rows[y - top][x - left] else (old @rows)[y][x]
         } else {
           (old @rows)[y][x]
         }
@@ -28,7 +28,9 @@ pub fn Picture.paste(edit self, other: Picture, left: Size, top: Size) {
   }
 
   for y, row in other.rows {
-    for x, pixel in row { @rows[top + y][left + x] = pixel }
+    for x, pixel in row {
+      if pixel is not none { @rows[top + y][left + x] = pixel }
+    }
   }
 }
 
@@ -42,6 +44,20 @@ pub spec fn Sprite.shows(self, x: Int, y: Int) -> Color? {
   row = @anchor_y + y
   is_inside = 0 <= column < @picture.width and 0 <= row < @picture.rows.size
   if is_inside { @picture.rows[row][column] } else { none }
+}
+
+// What a game shows when it draws this sprite over another, with their anchors on one point.
+pub fn Sprite.over(self, under: Sprite) -> Sprite {
+  claim every x: Int, y: Int { result.shows(x, y) == (@shows(x, y) else under.shows(x, y)) }
+
+  if under.picture.rows.is_empty() { return self }
+  (anchor_x, anchor_y) = (max(@anchor_x, under.anchor_x), max(@anchor_y, under.anchor_y))
+  width = anchor_x + max(@picture.width - @anchor_x, under.picture.width - under.anchor_x)
+  height = anchor_y + max(@picture.height() - @anchor_y, under.picture.height() - under.anchor_y)
+  var picture = Picture.clear(width, height)
+  picture.paste(under.picture, anchor_x - under.anchor_x, anchor_y - under.anchor_y)
+  picture.paste(@picture, anchor_x - @anchor_x, anchor_y - @anchor_y)
+  Sprite { picture, anchor_x, anchor_y }
 }
 
 // The smallest range of 0..size that holds every position that is used.

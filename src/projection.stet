@@ -27,10 +27,6 @@ pub spec fn Scene.shades(self, x: Int, y: Int) -> Bool {
   any cell: Vector { @model.cube(cell) is not none and @block(cell).shades(x, y) }
 }
 
-pub spec fn Scene.marks(self, x: Int, y: Int, has_shadow: Bool) -> Bool {
-  @covers(x, y) or (has_shadow and @shades(x, y))
-}
-
 // Where a cube's middle is, as the viewer sees it. The sizes and distances are in sixteenths of a
 // pixel, and `away` is over the ground, which the screen shows at half its length.
 pub spec data Block { is_diagonal: Bool, edge: Int, rise: Int, right: Int, away: Int, level: Int }

@@ -22,9 +22,8 @@ pub table Facing | quarter_turns: Size | angle: Angle {
   south_west     | 3                   | :diagonal
 }
 
-// What one pixel's ray found.
-type Sample = surface(Surface) | shadowed_ground | open_ground
 type Surface { material: Material, steps_down: Size, depth: Int }
+type Sample = Surface?  // What one pixel's ray found.
 
 // What the sprites on a sheet show. A shadow with its model over it makes the whole view.
 pub type Content = whole_views | models_only | shadows_only
@@ -65,7 +64,13 @@ pub fn draw(model: Model, palette: Palette, scale: Scale, facing: Facing) -> Spr
 
   turned = turn(model, facing)
   camera = Camera(turned, scale, facing.angle)
-  sprite = photograph(turned, camera, palette)
+
+  // A cube that's high up is far from its shadow, and no rays are cast between the two.
+  var sprite = photograph(turned, camera, palette).trimmed()
+  if palette.ground_shadow is not none {
+    sprite = sprite.over(photograph_shadow(turned, camera, palette.ground_shadow).trimmed())
+  }
+
   proof portrays_both(sprite, camera.scene(turned), Scene { model, scale, facing }, palette)
   prove every x: Int, y: Int {
     camera.scene(turned).touches(x, y) == Scene { model, scale, facing }.touches(x, y)
@@ -73,7 +78,7 @@ pub fn draw(model: Model, palette: Palette, scale: Scale, facing: Facing) -> Spr
     turning_is_facing(camera.scene(turned), Scene { model, scale, facing }, x, y)
   }
 
-  sprite.trimmed()
+  sprite
 }
 
 // With its anchor on the ground point, the sprite shows each cube, its outline and its shadow where
@@ -98,16 +103,7 @@ fn draw_shadow(model: Model, color: Color?, scale: Scale, facing: Facing) -> Spr
 
   turned = turn(model, facing)
   camera = Camera(turned, scale, facing.angle)
-  frame = camera.frame(has_shadow: true)
-  rows = List.filled_by(frame.height, y => {
-    List.filled_by(frame.width, x => {
-      if is_ground_shadowed(turned, camera, frame.left + x, frame.top + y) { color } else { none }
-    })
-  })
-
-  picture = Picture { width: frame.width, rows }
-  sprite = Sprite { picture, anchor_x: -frame.left, anchor_y: -frame.top }
-  prove is_shadow_of(sprite, camera.scene(turned), color)
+  sprite = photograph_shadow(turned, camera, color)
   prove every x: Int, y: Int {
     camera.scene(turned).shades(x, y) == Scene { model, scale, facing }.shades(x, y)
   } by {
@@ -122,6 +118,23 @@ spec fn is_shadow_of(sprite: Sprite, scene: Scene, color: Color?) -> Bool {
   every x: Int, y: Int {
     sprite.shows(x, y) == if scene.shades(x, y) { color } else { none }
   }
+}
+
+// The shadow's whole frame, before it's trimmed.
+fn photograph_shadow(model: Model, camera: Camera, color: Color?) -> Sprite {
+  proved require camera.is_aimed_at(model)
+  claim is_shadow_of(result, camera.scene(model), color)
+  claim Palette { ground_shadow: color }.covers(result.picture)
+
+  frame = camera.shadow_frame(model)
+  rows = List.filled_by(frame.height, y => {
+    List.filled_by(frame.width, x => {
+      if is_ground_shadowed(model, camera, frame.left + x, frame.top + y) { color } else { none }
+    })
+  })
+
+  picture = Picture { width: frame.width, rows }
+  Sprite { picture, anchor_x: -frame.left, anchor_y: -frame.top }
 }
 
 fn is_ground_shadowed(model: Model, camera: Camera, x: Int, y: Int) -> Bool {
@@ -175,25 +188,24 @@ fn turn(model: Model, facing: Facing) -> Model {
   turned
 }
 
-// The whole frame, before it's trimmed.
+// The model's whole frame, with no shadow on the ground, before it's trimmed.
 fn photograph(model: Model, camera: Camera, palette: Palette) -> Sprite {
   proved require camera.is_aimed_at(model)
   claim palette.covers(result.picture)
-  claim portrays(result, camera.scene(model), palette)
+  claim is_silhouette_of(result, camera.scene(model))
   claim is_inked(result, model, camera, palette.ramps)
 
-  has_shadow = palette.ground_shadow is not none
-  frame = camera.frame(has_shadow)
+  frame = camera.frame(model)
   samples = List.filled_by(frame.height, y => {
     List.filled_by(frame.width, x => sample(model, camera, frame.left + x, frame.top + y))
   })
 
   picture = paint(samples, frame.width, camera.depth_jump(), palette)
   sprite = Sprite { picture, anchor_x: -frame.left, anchor_y: -frame.top }
-  prove holds_all(frame, camera.scene(model), has_shadow)
+  prove holds_all(frame, camera.scene(model))
   prove are_sampled(samples, camera.scene(model), frame)
   prove every x: Int, y: Int {
-    belongs(sprite.shows(x, y), camera.scene(model), palette, x, y)
+    (sprite.shows(x, y) is not none) == camera.scene(model).touches(x, y)
   }
 
   prove every x: Int, y: Int {
@@ -214,23 +226,19 @@ fn photograph(model: Model, camera: Camera, palette: Palette) -> Sprite {
 
 fn sample(model: Model, camera: Camera, x: Int, y: Int) -> Sample {
   proved require camera.is_aimed_at(model)
-  claim result.suits(camera.scene(model), x, y)
+  claim (result is not none) == camera.scene(model).covers(x, y)
 
-  hit = rays.trace(model, camera.ray(x, y)) else {
-    is_shadowed = lighting.is_in_shadow(model, camera, camera.ground_at(x, y))
-    return if is_shadowed { :shadowed_ground } else { :open_ground }
-  }
-
-  :surface(Surface {
+  hit = try rays.trace(model, camera.ray(x, y))
+  Surface {
     material: hit.material,
     steps_down: lighting.steps_down(model, camera, hit),
     depth: camera.depth_of(hit.point),
-  })
+  }
 }
 
 fn paint(samples: [List<Sample>], width: Size, depth_jump: Int, palette: Palette) -> Picture {
   claim palette.covers(result)
-  claim is_painted(result, samples, width, palette)
+  claim is_painted(result, samples, width)
   claim every y in 0..samples.size {
     every x in 0..width {
       if is_surface(samples, x, y) or borders_surface(samples, x, y) {
@@ -257,13 +265,13 @@ fn outliner(samples: [List<Sample>], x: Int, y: Int, depth_jump: Int) -> Materia
 
   var nearest: Surface? = none
   for (column, row) in [(x, y + 1), (x - 1, y), (x + 1, y), (x, y - 1)] {
-    if samples.get(row)?.get(column) is some(:surface(neighbor)) {
+    if samples.get(row)?.get(column) is some(some(neighbor)) {
       if nearest is not some(other) or neighbor.depth < other.depth { nearest = neighbor }
     }
   }
 
   front = try nearest
-  if samples[y][x] is :surface(own) and own.depth - front.depth <= depth_jump { return none }
+  if samples[y][x] is some(own) and own.depth - front.depth <= depth_jump { return none }
   front.material
 }
 
@@ -271,9 +279,5 @@ fn color_of(found: Sample, outline: Material?, palette: Palette) -> Color? {
   claim if result is some(color) { palette.supplies(color) }
 
   if outline is some(material) { return palette.outline(material) }
-  match found {
-    :surface(surface) => palette.shade(surface.material, surface.steps_down)
-    :shadowed_ground => palette.ground_shadow
-    :open_ground => none
-  }
+  found.map(surface => palette.shade(surface.material, surface.steps_down))
 }

@@ -246,11 +246,11 @@ test "a solid model is drawn on little more than the pixels that are kept" (
   size: (Side, Side, Height),
   scale: SmallScale,
   angle: Angle,
-  ground_shadow: Color?,
 ) {
-  palette = Palette { ramps: Map.of_pairs([('a', [0])]), ground_shadow }
+  palette = Palette { ramps: Map.of_pairs([('a', [0])]) }
   model = Model(size.0, size.1, size.2, _ => 'a')
   expect_little_trimmed(photograph(model, Camera(model, scale, angle), palette))
+  expect_little_trimmed(photograph_shadow(model, Camera(model, scale, angle), 9))
 }
 
 type Air = Int where 0 <= it <= 12
@@ -271,6 +271,12 @@ test "the air around a model adds no pixels to draw" (
   model = turn(padded, facing)
   palette = Palette { ramps: Map.of_pairs([('a', [0])]) }
   expect_little_trimmed(photograph(model, Camera(model, scale, facing.angle), palette))
+
+  // A shadow may be too thin to keep any pixel, so this compares it with the bare block's.
+  frames = [turn(block, facing), model].map(
+    cubes => Camera(cubes, scale, facing.angle).shadow_frame(cubes)
+  )
+  expect frames[1].width <= frames[0].width + 1 and frames[1].height <= frames[0].height + 1
 }
 
 // The color of each visible pixel, counted from the anchor, after drawing these in turn.

@@ -48,7 +48,7 @@ def random_trip(rng):
     return rng.choice([
         ["model trip", slide],
         ["part arm", slide, "model trip", f"put arm facing {facing}"],
-        ["model trip", "layer x100", *air, slide],
+        ["model trip", "layer x100", *air, f"put crate at 0..11 0 {z}"],
         ["part typed", *typed, *still("typed", 12)],
         ["model typed", *typed],
     ])

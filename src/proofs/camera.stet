@@ -1,75 +1,121 @@
 // Why the camera agrees with projection.stet.
 part of camera
 
-// The frame is large enough, because every cube and its shadow are within reach of the ground
-// point, and the frame spans that reach.
+// A frame is large enough, because every cube is between the extent's floor and its lid, and so is
+// every cube's shadow between theirs.
 
-// How far a model's box and its shadow go from the anchor, in ninths of the units of a Block.
-spec data Reach { left: Int, right: Int, lid: Int, shadow: Int, down: Int }
+// How far the sides of a base are to the right of the anchor, or away from it.
+spec data Sides { left: Int, right: Int, near: Int, far: Int }
 
-spec fn Camera.reach(self, model: Model, has_shadow: Bool) -> Reach {
-  block = @scene(model).block(Vector { x: 0, y: 0, z: 0 })
-  (width, depth) = (9 * block.edge * model.width, 9 * block.edge * model.depth)
-  (across, back) = if block.is_diagonal { (width + depth, width + depth) } else { (width, depth) }
-  casting_layers = if has_shadow { model.height } else { 0 }
-  shadow = 2 * block.edge * casting_layers * if block.is_diagonal { 7 } else { 5 }
-  lid = 36 * block.rise * model.height
-  Reach { left: across, right: across + shadow, lid: back + lid, shadow: back + shadow, down: back }
+// From a diagonal, the outermost parts of a base are its corners.
+spec fn Camera.sides(self, left: Int, right: Int, near: Int, far: Int) -> Sides {
+  match @angle {
+    :straight => Sides { left, right, near, far }
+    :diagonal => Sides {
+      left: left - far,
+      right: right - near,
+      near: left + near,
+      far: right + far,
+    }
+  }
 }
+
+// Where the middles of some pixels may be, in ninths of the units of a Block.
+spec data Reach { left: Int, right: Int, top: Int, bottom: Int }
 
 spec fn Reach.has(self, x: Int, y: Int) -> Bool {
-  -@left <= 9 * (16 * x + 8) <= @right and -max(@lid, @shadow) <= 18 * (16 * y + 8) <= @down
+  @left <= 9 * (16 * x + 8) <= @right and @top <= 18 * (16 * y + 8) <= @bottom
 }
 
-// The middles of the frame's outermost pixels are out of reach.
-spec fn Frame.spans(self, reach: Reach) -> Bool {
-  9 * (16 * @left + 8) < -reach.left
-    and 9 * (16 * (@left + @width - 1) + 8) > reach.right
-    and 18 * (16 * @top + 8) < -max(reach.lid, reach.shadow)
-    and 18 * (16 * (@top + @height - 1) + 8) > reach.down
+// The extent's base, drawn out from its floor to its lid. Each layer goes this far right and up.
+spec fn Camera.reach(self, model: Model, across: Int, up: Int) -> Reach {
+  Extent { low, high } = model.extent
+  (width, depth, edge) = (model.width, model.depth, 9 * @edge())
+  sides = @sides(2 * low.x - width, 2 * high.x - width, 2 * low.y - depth, 2 * high.y - depth)
+  Reach {
+    left: edge * sides.left + across * low.z,
+    right: edge * sides.right + across * high.z,
+    top: -edge * sides.far - up * high.z,
+    bottom: -edge * sides.near - up * low.z,
+  }
+}
+
+spec fn Camera.edge(self) -> Int {
+  if @angle == :straight { 8 * @scale } else { 2 * slant(@scale) }
+}
+
+spec fn Camera.cube_reach(self, model: Model) -> Reach { @reach(model, 0, 36 * rise(@scale)) }
+
+spec fn Camera.shadow_reach(self, model: Model) -> Reach {
+  fall = 2 * @edge() * if @angle == :straight { 5 } else { 7 }
+  @reach(model, fall, fall)
 }
 
 proof fn stays_in_reach(camera: Camera, model: Model, cell: Vector, x: Int, y: Int) {
-  require model.encloses(cell)
-  claim if camera.scene(model).block(cell).covers(x, y) {
-    camera.reach(model, false).has(x, y)
-  } by {
+  require model.extent.holds(cell)
+  claim if camera.scene(model).block(cell).covers(x, y) { camera.cube_reach(model).has(x, y) } by {
     cases camera.scale
   }
 
-  claim if camera.scene(model).block(cell).shades(x, y) { camera.reach(model, true).has(x, y) }
-}
-
-proof fn spanning_surrounds(
-  frame: Frame,
-  camera: Camera,
-  model: Model,
-  has_shadow: Bool,
-  x: Int,
-  y: Int,
-) {
-  require frame.spans(camera.reach(model, has_shadow))
-  require camera.scene(model).marks(x, y, has_shadow)
-  claim frame.surrounds(x, y)
-
-  scene = camera.scene(model)
-  prove every cell: Vector {
-    if model.cube(cell) is not none
-        and (scene.block(cell).covers(x, y) or (has_shadow and scene.block(cell).shades(x, y))) {
-      camera.reach(model, has_shadow).has(x, y)
-    }
+  claim if camera.scene(model).block(cell).shades(x, y) {
+    camera.shadow_reach(model).has(x, y)
   } by {
-    stays_in_reach(camera, model, cell, x, y)
+    cases camera.scale
   }
 }
 
-// Each side of the reach is met by one of these. The shadow's bounds were rounded by under a unit.
-spec fn Reach.is_spanned_by(self, base: Bounds, lid: Bounds, shadow: Bounds) -> Bool {
-  144 * base.left <= -@left
-    and 288 * (base.bottom + 1) > @down
-    and 288 * lid.top <= -@lid
-    and 288 * shadow.top - 144 < -@shadow
-    and 144 * (shadow.right + 1) + 72 > @right
+// The middles of the pixels outside these bounds are out of reach.
+spec fn Reach.is_spanned_by(self, floor: Bounds, lid: Bounds) -> Bool {
+  9 * (16 * floor.left - 8) < @left
+    and 9 * (16 * lid.right + 24) > @right
+    and 18 * (16 * lid.top - 8) < @top
+    and 18 * (16 * floor.bottom + 24) > @bottom
+}
+
+spec fn is_between(floor: Bounds, lid: Bounds, pixel: Pixel) -> Bool {
+  floor.left <= pixel.x <= lid.right and lid.top <= pixel.y <= floor.bottom
+}
+
+proof fn surrounds_cubes(camera: Camera, model: Model, floor: Bounds, lid: Bounds) {
+  require camera.is_aimed_at(model)
+  require camera.bounds_base(model.extent, 0, 0, model.extent.low.z, floor)
+  require camera.bounds_base(model.extent, 0, 0, model.extent.high.z, lid)
+  claim every pixel: Pixel {
+    if camera.scene(model).covers(pixel.x, pixel.y) { is_between(floor, lid, pixel) }
+  }
+
+  prove camera.cube_reach(model).is_spanned_by(floor, lid) by { cases camera.scale }
+  prove every pixel: Pixel, cell: Vector {
+    if model.extent.holds(cell) and camera.scene(model).block(cell).covers(pixel.x, pixel.y) {
+      is_between(floor, lid, pixel)
+    }
+  } by {
+    stays_in_reach(camera, model, cell, pixel.x, pixel.y)
+  }
+}
+
+// The bounds are those of the base's shadow from so many layers up, rounded by under a unit.
+spec fn Camera.bounds_shadow(self, extent: Extent, layers: Int, bounds: Bounds) -> Bool {
+  height = layers * @units
+  @bounds_base(extent, (-@sun.x * height).floor_div(9), (-@sun.y * height).floor_div(9), 0, bounds)
+}
+
+proof fn surrounds_shadow(camera: Camera, model: Model, floor: Bounds, lid: Bounds) {
+  require camera.is_aimed_at(model)
+  require camera.bounds_shadow(model.extent, model.extent.low.z, floor)
+  require camera.bounds_shadow(model.extent, model.extent.high.z, lid)
+  claim every pixel: Pixel {
+    if camera.scene(model).shades(pixel.x, pixel.y) { is_between(floor, lid, pixel) }
+  }
+
+  prove camera.shadow_reach(model).is_spanned_by(floor, lid) by { cases camera.scale }
+  prove every pixel: Pixel, cell: Vector {
+    if model.extent.holds(cell) and camera.scene(model).block(cell).shades(pixel.x, pixel.y) {
+      is_between(floor, lid, pixel)
+    }
+  } by {
+    stays_in_reach(camera, model, cell, pixel.x, pixel.y)
+  }
 }
 
 // What pixel_of works out for a point at the top of so many layers, with the scale canceled.
@@ -97,39 +143,22 @@ proof fn scale_cancels(camera: Camera, point: Vector, layers: Int, column: Int, 
 }
 
 // What base_moved_by works out, with the scale canceled.
-spec fn Camera.bounds_base(self, offset: Vector, layers: Int, bounds: Bounds) -> Bool {
+spec fn Camera.bounds_base(
+  self,
+  extent: Extent,
+  x: Int,
+  y: Int,
+  layers: Int,
+  bounds: Bounds,
+) -> Bool {
   opaque
-  (x, y, lift) = (offset.x, offset.y, layers * rise(@scale))
-  (across, back, sideways, away, pixel) = match @angle {
-    :straight => (@pivot.x, @pivot.y, x, y, 256)
-    :diagonal => (@pivot.x + @pivot.y, @pivot.x + @pivot.y, x - y, x + y, 1024)
-  }
-
-  bounds.left == (sideways - across).floor_div(pixel)
-    and bounds.right == (sideways + across).floor_div(pixel)
-    and bounds.top == (-away - back).floor_div(2 * pixel) - lift
-    and bounds.bottom == (back - away).floor_div(2 * pixel) - lift
-}
-
-proof fn bounds_span_reach(
-  camera: Camera,
-  model: Model,
-  has_shadow: Bool,
-  fall: Vector,
-  base: Bounds,
-  lid: Bounds,
-  shadow: Bounds,
-) {
-  spec casting_height = if has_shadow { camera.corner.z } else { 0 }
-
-  require camera.is_aimed_at(model)
-  require fall.x == (-camera.sun.x * casting_height).floor_div(9),
-    fall.y == (-camera.sun.y * casting_height).floor_div(9)
-  require camera.bounds_base(Vector { x: 0, y: 0, z: 0 }, 0, base)
-  require camera.bounds_base(Vector { x: 0, y: 0, z: camera.corner.z }, model.height, lid)
-  require camera.bounds_base(fall, 0, shadow)
-
-  claim camera.reach(model, has_shadow).is_spanned_by(base, lid, shadow)
+  (left, right) = (extent.low.x * @units + x - @pivot.x, extent.high.x * @units + x - @pivot.x)
+  (near, far) = (extent.low.y * @units + y - @pivot.y, extent.high.y * @units + y - @pivot.y)
+  (sides, pixel) = (@sides(left, right, near, far), if @angle == :straight { 256 } else { 1024 })
+  bounds.left == sides.left.floor_div(pixel)
+    and bounds.right == sides.right.floor_div(pixel)
+    and bounds.top == (-sides.far).floor_div(2 * pixel) - layers * rise(@scale)
+    and bounds.bottom == (-sides.near).floor_div(2 * pixel) - layers * rise(@scale)
 }
 
 // A pixel's two rays, from the viewer and to the sun, meet at this point on the ground.
@@ -163,13 +192,6 @@ proof fn shadow_lines_up(
       == camera.scene(model).block(cell).shades(x, y) by {
     cases camera.angle
   }
-}
-
-proof fn is_under_cube(camera: Camera, model: Model, cell: Vector, x: Int, y: Int, point: Vector) {
-  require camera.is_aimed_at(model),
-    camera.sees_ground(x, y, point),
-    camera.sunward(point).starts_in(cell)
-  claim camera.scene(model).block(cell).covers(x, y - 1) by { cases camera.scale }
 }
 
 spec fn Camera.aims(self, ray: Ray, ground: Vector, steps_back: Int) -> Bool {

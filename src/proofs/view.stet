@@ -77,14 +77,12 @@ proof fn portrays_both(sprite: Sprite, seen: Scene, wanted: Scene, palette: Pale
   }
 }
 
-// A shadow needn't be right where a cube or its outline hides it.
-spec fn Sample.suits(self, scene: Scene, x: Int, y: Int) -> Bool {
-  (self is :surface(_)) == scene.covers(x, y)
-    and (scene.touches(x, y) or (self is :shadowed_ground) == scene.shades(x, y))
+spec fn is_silhouette_of(sprite: Sprite, scene: Scene) -> Bool {
+  every x: Int, y: Int { (sprite.shows(x, y) is not none) == scene.touches(x, y) }
 }
 
 spec fn is_surface(samples: [List<Sample>], x: Int, y: Int) -> Bool {
-  0 <= y < samples.size and 0 <= x < samples[y].size and samples[y][x] is :surface(_)
+  0 <= y < samples.size and 0 <= x < samples[y].size and samples[y][x] is not none
 }
 
 spec fn borders_surface(samples: [List<Sample>], x: Int, y: Int) -> Bool {
@@ -94,38 +92,30 @@ spec fn borders_surface(samples: [List<Sample>], x: Int, y: Int) -> Bool {
     or is_surface(samples, x, y - 1)
 }
 
-spec fn is_painted(
-  picture: Picture,
-  samples: [List<Sample>],
-  width: Int,
-  palette: Palette,
-) -> Bool {
+spec fn is_painted(picture: Picture, samples: [List<Sample>], width: Int) -> Bool {
   picture.width == width and picture.rows.size == samples.size and every y in 0..samples.size {
     every x in 0..width {
       x < samples[y].size
-        and if is_surface(samples, x, y) or borders_surface(samples, x, y) {
-          picture.rows[y][x] is not none
-        } else {
-          picture.rows[y][x]
-            == if samples[y][x] is :shadowed_ground { palette.ground_shadow } else { none }
-        }
+        and (picture.rows[y][x] is not none)
+          == (is_surface(samples, x, y) or borders_surface(samples, x, y))
     }
   }
 }
 
 spec fn are_sampled(samples: [List<Sample>], scene: Scene, frame: Frame) -> Bool {
   samples.size == frame.height and every y, row in samples {
-    row.size == frame.width
-      and every x, found in row { found.suits(scene, frame.left + x, frame.top + y) }
+    row.size == frame.width and every x, found in row {
+      (found is not none) == scene.covers(frame.left + x, frame.top + y)
+    }
   }
 }
 
-spec fn holds_all(frame: Frame, scene: Scene, has_shadow: Bool) -> Bool {
-  every pixel: Pixel { holds(frame, scene, has_shadow, pixel) }
+spec fn holds_all(frame: Frame, scene: Scene) -> Bool {
+  every pixel: Pixel { holds(frame, scene, pixel) }
 }
 
-spec fn holds(frame: Frame, scene: Scene, has_shadow: Bool, pixel: Pixel) -> Bool {
-  frame.surrounds(pixel.x, pixel.y) or not scene.marks(pixel.x, pixel.y, has_shadow)
+spec fn holds(frame: Frame, scene: Scene, pixel: Pixel) -> Bool {
+  frame.surrounds(pixel.x, pixel.y) or not scene.covers(pixel.x, pixel.y)
 }
 
 // Why a model looks the same with and without its shadow: each of its pixels gets its ink from five
@@ -153,7 +143,7 @@ spec fn ink(patch: Patch, depth_jump: Int, ramps: Map<Material, Ramp>) -> Color?
 
 spec fn surface_in(samples: [List<Sample>], x: Int, y: Int) -> Surface? {
   is_inside = 0 <= y < samples.size and 0 <= x < samples[y].size
-  if is_inside and samples[y][x] is :surface(surface) { surface } else { none }
+  if is_inside { samples[y][x] } else { none }
 }
 
 spec fn patch_in(samples: [List<Sample>], x: Int, y: Int) -> Patch {
@@ -173,11 +163,7 @@ spec fn surface_at(model: Model, camera: Camera, x: Int, y: Int) -> Surface? {
     return none
   }
 
-  if sample(model, camera, x, y) returns _ and sample(model, camera, x, y) is :surface(surface) {
-    surface
-  } else {
-    none
-  }
+  if sample(model, camera, x, y) returns _ { sample(model, camera, x, y) } else { none }
 }
 
 spec fn patch_at(model: Model, camera: Camera, x: Int, y: Int) -> Patch {
