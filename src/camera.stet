@@ -220,7 +220,9 @@ fn Bounds.frame(self, margin: Size) -> Frame {
 // lowest.
 fn Camera.base_moved_by(self, extent: Extent, offset: Vector) -> Bounds {
   claim every layers: Int {
-    if offset.z == layers * @units { @bounds_base(extent, offset.x, offset.y, layers, result) }
+    if offset.z == layers * @units {
+      @is_bounded(@moved_sides(extent, offset.x, offset.y), layers, result)
+    }
   }
 
   near = Vector { ..extent.low, z: 0 }.times(@units).plus(offset)

@@ -35,6 +35,12 @@ pub fn Extent.holds(self, cell: Vector) -> Bool {
   @low.x <= cell.x < @high.x and @low.y <= cell.y < @high.y and @low.z <= cell.z < @high.z
 }
 
+pub spec fn Extent.encloses(self, other: Extent) -> Bool {
+  every cell: Vector {
+    if other.holds(cell) { @holds(cell) }
+  }
+}
+
 fn Extent.size(self) -> Vector { @high.minus(@low) }
 
 pub fn Extent.moved_by(self, shift: Vector) -> Extent {
@@ -84,8 +90,26 @@ pub fn Model.new(
 
   var extent = no_cells
   for z in 0..height {
+    invariant every cell: Vector {
+      if comes_before(cell, Vector { x: 0, y: 0, z }, width, depth) {
+        extent.holds(cell) or cube_at(cell) is none
+      }
+    }
+
     for y in 0..depth {
+      invariant every cell: Vector {
+        if comes_before(cell, Vector { x: 0, y, z }, width, depth) {
+          extent.holds(cell) or cube_at(cell) is none
+        }
+      }
+
       for x in 0..width {
+        invariant every cell: Vector {
+          if comes_before(cell, Vector { x, y, z }, width, depth) {
+            extent.holds(cell) or cube_at(cell) is none
+          }
+        }
+
         cell = Vector { x, y, z }
         if not extent.holds(cell) and cube_at(cell) is not none { extent = extent.including(cell) }
       }
@@ -93,6 +117,15 @@ pub fn Model.new(
   }
 
   Model.within(extent, width, depth, height, cube_at)
+}
+
+// The cell is in the grid, and a loop by layer and then by row gets to it before `next`.
+spec fn comes_before(cell: Vector, next: Vector, width: Size, depth: Size) -> Bool {
+  0 <= cell.x < width
+    and 0 <= cell.y < depth
+    and 0 <= cell.z
+    and (cell.z < next.z
+      or (cell.z == next.z and (cell.y < next.y or (cell.y == next.y and cell.x < next.x))))
 }
 
 // A model that's air outside this extent.
@@ -112,6 +145,21 @@ pub fn Model.within(
 
   size = extent.size()
   cubes = list_cells(size.x, size.y, size.z, offset => cube_at(extent.low.plus(offset)))
+  prove every cell: Vector {
+    if extent.holds(cell) { cubes[extent.place_of(cell)] == cube_at(cell) }
+  } by {
+    spec offset = Vector {
+      x: cell.x - extent.low.x,
+      y: cell.y - extent.low.y,
+      z: cell.z - extent.low.z,
+    }
+
+    prove extent.low.plus(offset) == cell
+    prove extent.place_of(cell) == (offset.z * size.y + offset.y) * size.x + offset.x
+    prove cubes[(offset.z * size.y + offset.y) * size.x + offset.x]
+      == cube_at(extent.low.plus(offset))
+  }
+
   Model { width, depth, height, extent, cubes }
 }
 
@@ -167,6 +215,15 @@ proof fn finds_cell(cell: Vector, width: Size, depth: Size, height: Size) {
   claim if at <= 1 << 56 { cell_of(at, width, depth) == cell }
 }
 
+proof fn has_own_place(model: Model, a: Vector, b: Vector) {
+  require model.extent.holds(a), model.extent.holds(b), a != b
+  claim model.extent.place_of(a) != model.extent.place_of(b)
+
+  size = model.extent.size()
+  finds_cell(a.minus(model.extent.low), size.x, size.y, size.z)
+  finds_cell(b.minus(model.extent.low), size.x, size.y, size.z)
+}
+
 pub spec fn Model.encloses(self, cell: Vector) -> Bool {
   0 <= cell.x < @width and 0 <= cell.y < @depth and 0 <= cell.z < @height
 }
@@ -184,6 +241,12 @@ pub fn Model.set(edit self, cell: Vector, material: Material) {
   claim @width == old @width and @depth == old @depth and @height == old @height
   claim every other: Vector {
     @cube(other) == if other == cell { material } else { (old self).cube(other) }
+  }
+
+  prove every other: Vector {
+    if @extent.holds(other) and other != cell { @extent.place_of(other) != @extent.place_of(cell) }
+  } by {
+    has_own_place(self, cell, other)
   }
 
   @cubes[@extent.place_of(cell)] = material
@@ -209,7 +272,16 @@ pub fn Model.cube_list(self) -> List<Cube> {
 
     if cube is some(material) {
       offset = Vector { x: at % size.x, y: at / size.x % size.y, z: at / size.x / size.y }
-      found.push(Cube { cell: @extent.low.plus(offset), material })
+      cell = @extent.low.plus(offset)
+      prove offset.z < size.z and (offset.z * size.y + offset.y) * size.x + offset.x == at
+      prove @extent.holds(cell) and @extent.place_of(cell) == at
+      prove every other: Vector {
+        if @extent.holds(other) and other != cell { @extent.place_of(other) != at }
+      } by {
+        has_own_place(self, cell, other)
+      }
+
+      found.push(Cube { cell, material })
     }
   }
 

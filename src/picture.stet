@@ -1,4 +1,5 @@
 // Pictures, and sprites, which are pictures with an anchor.
+import ./palette { Palette }
 
 pub type Color = u32 where it <= 0xffffff  // 0xRRGGBB
 
@@ -49,6 +50,9 @@ pub spec fn Sprite.shows(self, x: Int, y: Int) -> Color? {
 // What a game shows when it draws this sprite over another, with their anchors on one point.
 pub fn Sprite.over(self, under: Sprite) -> Sprite {
   claim every x: Int, y: Int { result.shows(x, y) == (@shows(x, y) else under.shows(x, y)) }
+  claim every palette: Palette {
+    if palette.covers(@picture) and palette.covers(under.picture) { palette.covers(result.picture) }
+  }
 
   if under.picture.rows.is_empty() { return self }
   (anchor_x, anchor_y) = (max(@anchor_x, under.anchor_x), max(@anchor_y, under.anchor_y))
@@ -98,6 +102,9 @@ fn Picture.used_columns(self) -> (Size, Size) {
 pub fn Sprite.trimmed(self) -> Sprite {
   // No visible pixel is lost, changed or moved in relation to the anchor.
   claim every x: Int, y: Int { result.shows(x, y) == @shows(x, y) }
+  claim every palette: Palette {
+    if palette.covers(@picture) { palette.covers(result.picture) }
+  }
 
   (top, bottom) = @picture.used_rows()
 

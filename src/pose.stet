@@ -125,7 +125,11 @@ fn Pose.make_room(edit self, cubes: [Cube]) {
 
   shift = corner.minus(@corner)
   var extent = @grid.extent.moved_by(shift)
-  for Cube { cell, .. } in cubes { extent = extent.including(cell.plus(corner)) }
+  for Cube { cell, .. } in cubes {
+    invariant extent.encloses(@grid.extent.moved_by(shift))
+
+    extent = extent.including(cell.plus(corner))
+  }
 
   if corner == @corner and extent == @grid.extent { return }
   grid = Model.within(

@@ -71,6 +71,7 @@ pub fn draw(model: Model, palette: Palette, scale: Scale, facing: Facing) -> Spr
     sprite = sprite.over(photograph_shadow(turned, camera, palette.ground_shadow).trimmed())
   }
 
+  prove palette.covers(sprite.picture)
   proof portrays_both(sprite, camera.scene(turned), Scene { model, scale, facing }, palette)
   prove every x: Int, y: Int {
     camera.scene(turned).touches(x, y) == Scene { model, scale, facing }.touches(x, y)

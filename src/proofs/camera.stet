@@ -27,16 +27,16 @@ spec fn Reach.has(self, x: Int, y: Int) -> Bool {
   @left <= 9 * (16 * x + 8) <= @right and @top <= 18 * (16 * y + 8) <= @bottom
 }
 
-// The extent's base, drawn out from its floor to its lid. Each layer goes this far right and up.
-spec fn Camera.reach(self, model: Model, across: Int, up: Int) -> Reach {
+// The extent's base, drawn out from one height to another. Each layer goes this far right and up.
+spec fn Camera.reach(self, model: Model, across: Int, up: Int, floor: Int, lid: Int) -> Reach {
   Extent { low, high } = model.extent
   (width, depth, edge) = (model.width, model.depth, 9 * @edge())
   sides = @sides(2 * low.x - width, 2 * high.x - width, 2 * low.y - depth, 2 * high.y - depth)
   Reach {
-    left: edge * sides.left + across * low.z,
-    right: edge * sides.right + across * high.z,
-    top: -edge * sides.far - up * high.z,
-    bottom: -edge * sides.near - up * low.z,
+    left: edge * sides.left + across * floor,
+    right: edge * sides.right + across * lid,
+    top: -edge * sides.far - up * lid,
+    bottom: -edge * sides.near - up * floor,
   }
 }
 
@@ -44,11 +44,17 @@ spec fn Camera.edge(self) -> Int {
   if @angle == :straight { 8 * @scale } else { 2 * slant(@scale) }
 }
 
-spec fn Camera.cube_reach(self, model: Model) -> Reach { @reach(model, 0, 36 * rise(@scale)) }
+spec fn Camera.cube_reach(self, model: Model) -> Reach {
+  @reach(model, 0, 288 * rise(@scale), model.extent.low.z, model.extent.high.z)
+}
+
+// How far each layer of height draws a shadow out.
+spec fn Camera.fall(self) -> Int {
+  2 * @edge() * if @angle == :straight { 5 } else { 7 }
+}
 
 spec fn Camera.shadow_reach(self, model: Model) -> Reach {
-  fall = 2 * @edge() * if @angle == :straight { 5 } else { 7 }
-  @reach(model, fall, fall)
+  @reach(model, @fall(), @fall(), model.extent.low.z, model.extent.high.z)
 }
 
 proof fn stays_in_reach(camera: Camera, model: Model, cell: Vector, x: Int, y: Int) {
@@ -78,8 +84,8 @@ spec fn is_between(floor: Bounds, lid: Bounds, pixel: Pixel) -> Bool {
 
 proof fn surrounds_cubes(camera: Camera, model: Model, floor: Bounds, lid: Bounds) {
   require camera.is_aimed_at(model)
-  require camera.bounds_base(model.extent, 0, 0, model.extent.low.z, floor)
-  require camera.bounds_base(model.extent, 0, 0, model.extent.high.z, lid)
+  require camera.is_bounded(camera.moved_sides(model.extent, 0, 0), model.extent.low.z, floor)
+  require camera.is_bounded(camera.moved_sides(model.extent, 0, 0), model.extent.high.z, lid)
   claim every pixel: Pixel {
     if camera.scene(model).covers(pixel.x, pixel.y) { is_between(floor, lid, pixel) }
   }
@@ -94,21 +100,64 @@ proof fn surrounds_cubes(camera: Camera, model: Model, floor: Bounds, lid: Bound
   }
 }
 
-// The bounds are those of the base's shadow from so many layers up, rounded by under a unit.
-spec fn Camera.bounds_shadow(self, extent: Extent, layers: Int, bounds: Bounds) -> Bool {
+// The sides of the base's shadow from so many layers up, rounded down to a unit.
+spec fn Camera.shadow_sides(self, extent: Extent, layers: Int) -> Sides {
   height = layers * @units
-  @bounds_base(extent, (-@sun.x * height).floor_div(9), (-@sun.y * height).floor_div(9), 0, bounds)
+  @moved_sides(extent, (-@sun.x * height).floor_div(9), (-@sun.y * height).floor_div(9))
+}
+
+// The sides fall short of the reach by less than a unit.
+spec fn Camera.rounds(self, reach: Reach, sides: Sides) -> Bool {
+  ratio = @units_per_pixel() / 16
+  0 <= ratio * reach.left - 9 * sides.left < 9
+    and 0 <= ratio * reach.right - 9 * sides.right < 9
+    and 0 <= -ratio * reach.top - 9 * sides.far < 9
+    and 0 <= -ratio * reach.bottom - 9 * sides.near < 9
+}
+
+proof fn rounding_spans(camera: Camera, reach: Reach, sides: Sides, bounds: Bounds) {
+  require camera.rounds(reach, sides), camera.is_bounded(sides, 0, bounds)
+  claim reach.is_spanned_by(bounds, bounds) by { cases camera.angle }
+}
+
+proof fn shadow_is_spanned(camera: Camera, model: Model, layers: Int, bounds: Bounds) {
+  spec reach = camera.reach(model, camera.fall(), camera.fall(), layers, layers)
+  spec sides = camera.shadow_sides(model.extent, layers)
+
+  require camera.is_aimed_at(model), camera.is_bounded(sides, 0, bounds)
+
+  claim reach.is_spanned_by(bounds, bounds)
+
+  (ratio, exact) = (camera.units_per_pixel() / 16, camera.moved_sides(model.extent, 0, 0))
+  base = camera.reach(model, 0, 0, 0, 0)
+  prove camera.units == 2 * ratio * camera.edge()
+  prove ratio * base.left == 9 * exact.left and ratio * base.right == 9 * exact.right by {
+    cases camera.angle
+  }
+
+  prove -ratio * base.top == 9 * exact.far and -ratio * base.bottom == 9 * exact.near by {
+    cases camera.angle
+  }
+
+  prove ratio * camera.fall() * layers == -camera.sun.x * layers * camera.units by {
+    cases camera.angle
+  }
+
+  prove camera.rounds(reach, sides) by { cases camera.angle }
+  rounding_spans(camera, reach, sides, bounds)
 }
 
 proof fn surrounds_shadow(camera: Camera, model: Model, floor: Bounds, lid: Bounds) {
   require camera.is_aimed_at(model)
-  require camera.bounds_shadow(model.extent, model.extent.low.z, floor)
-  require camera.bounds_shadow(model.extent, model.extent.high.z, lid)
+  require camera.is_bounded(camera.shadow_sides(model.extent, model.extent.low.z), 0, floor)
+  require camera.is_bounded(camera.shadow_sides(model.extent, model.extent.high.z), 0, lid)
   claim every pixel: Pixel {
     if camera.scene(model).shades(pixel.x, pixel.y) { is_between(floor, lid, pixel) }
   }
 
-  prove camera.shadow_reach(model).is_spanned_by(floor, lid) by { cases camera.scale }
+  shadow_is_spanned(camera, model, model.extent.low.z, floor)
+  shadow_is_spanned(camera, model, model.extent.high.z, lid)
+  prove camera.shadow_reach(model).is_spanned_by(floor, lid)
   prove every pixel: Pixel, cell: Vector {
     if model.extent.holds(cell) and camera.scene(model).block(cell).shades(pixel.x, pixel.y) {
       is_between(floor, lid, pixel)
@@ -142,19 +191,21 @@ proof fn scale_cancels(camera: Camera, point: Vector, layers: Int, column: Int, 
   claim camera.falls_in(point.x, point.y, layers, column, row) by { cases camera.scale }
 }
 
-// What base_moved_by works out, with the scale canceled.
-spec fn Camera.bounds_base(
-  self,
-  extent: Extent,
-  x: Int,
-  y: Int,
-  layers: Int,
-  bounds: Bounds,
-) -> Bool {
-  opaque
+// The sides of the extent's base, in units, once it has moved by x and y.
+spec fn Camera.moved_sides(self, extent: Extent, x: Int, y: Int) -> Sides {
   (left, right) = (extent.low.x * @units + x - @pivot.x, extent.high.x * @units + x - @pivot.x)
   (near, far) = (extent.low.y * @units + y - @pivot.y, extent.high.y * @units + y - @pivot.y)
-  (sides, pixel) = (@sides(left, right, near, far), if @angle == :straight { 256 } else { 1024 })
+  @sides(left, right, near, far)
+}
+
+spec fn Camera.units_per_pixel(self) -> Int {
+  if @angle == :straight { 256 } else { 1024 }
+}
+
+// What base_moved_by works out, with the scale canceled.
+spec fn Camera.is_bounded(self, sides: Sides, layers: Int, bounds: Bounds) -> Bool {
+  opaque
+  pixel = @units_per_pixel()
   bounds.left == sides.left.floor_div(pixel)
     and bounds.right == sides.right.floor_div(pixel)
     and bounds.top == (-sides.far).floor_div(2 * pixel) - layers * rise(@scale)
