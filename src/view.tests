@@ -138,6 +138,17 @@ test "at every scale, a drop of one cube is outlined and a narrow groove isn't" 
   expect picture.rows.count(row => row[1] == 7) == 2 + inner_outlines
 }
 
+// The row that's this many pixels above the anchor.
+fn row_above(sprite: Sprite, pixels: Int) -> Text {
+  sketch_of(sprite.picture).lines()[sprite.anchor_y - pixels]
+}
+
+test "a stud's top is outlined on its left and right" {
+  stud = view_of("aaa aaa aaa aaa;... ... ... .a.", 4, :south)
+  expect [5, 4, 3, 2].map(pixels => row_above(stud, pixels))
+    == ["70000777700007", "70007000070007", "70007000070007", "70001111121007"]
+}
+
 test "from a corner, both back edges of a block are outlined in its own darkest shade" {
   expect sketch_of(view_of("aaa aaa aaa;... ... b..", 6, :south_east).picture) == """
     ............77............
