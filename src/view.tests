@@ -219,6 +219,71 @@ type Side = Int where 1 <= it <= 4
 type Place = Int where 0 <= it <= 3
 type SmallScale = Int where 1 <= it <= 7
 
+// The slow way to see a model from the front, with no rays. Returns how far over the ground the
+// nearest cube is at a pixel's middle, in quarter pixels up the screen, and that cube's material.
+fn seen_at(model: Model, scale: Scale, x: Int, y: Int) -> (Int, Material)? {
+  (middle, tall) = (-4 * y - 2, 4 * camera.rise(scale))
+  met = model.cube_list().filter_map(cube => {
+    left = (2 * cube.cell.x - model.width) * scale
+    front = (2 * cube.cell.y - model.depth) * scale
+    away = max(front, middle - (cube.cell.z + 1) * tall)
+    is_met = left < 2 * x + 1 <= left + 2 * scale
+      and away <= front + 2 * scale
+      and away < middle - cube.cell.z * tall
+    if is_met { (away, cube) } else { none }
+  })
+
+  (away, cube) = try met.min_by(((away, cube)) => (away, cube.cell.y))
+  (away, cube.material)
+}
+
+// The colors that a pixel's outline may have, which are several if its nearest neighbors tie.
+fn outlines_at(model: Model, scale: Scale, x: Int, y: Int) -> List<Color> {
+  own = seen_at(model, scale, x, y)
+  in_front = [(-1, 0), (1, 0), (0, -1), (0, 1)].filter_map(((right, down)) => {
+    neighbor = try seen_at(model, scale, x + right, y + down)
+
+    // Flat ground is already a pixel further from one row to the next.
+    drop = 4 * camera.rise(scale) + 4 * down.abs()
+    if own is some((away, _)) and away - neighbor.0 < drop { none } else { neighbor }
+  })
+
+  in_front
+    .filter(neighbor => in_front.all(other => neighbor.0 <= other.0))
+    .map(neighbor => if neighbor.1 == 'a' { 7 } else { 6 })
+}
+
+fn expect_outlined(model: Model, scale: Scale, facing: Facing) {
+  palette = Palette { ramps: Map.of_pairs([('a', [7, 0, 0, 0, 0, 0]), ('b', [6, 0, 0, 0, 0, 0])]) }
+  (sprite, turned) = (draw(model, palette, scale, facing), turn(model, facing))
+  for y, row in sprite.picture.rows {
+    for x, pixel in row {
+      wanted = outlines_at(turned, scale, x - sprite.anchor_x, y - sprite.anchor_y)
+      expect if pixel is some(color) and color != 0 { wanted.has(color) } else { wanted.is_empty() }
+    }
+  }
+}
+
+type Straight = Facing where it.angle == :straight
+
+test "a straight view is outlined just where a neighbor is nearer by a drop of one cube" (
+  cubes: List<(Place, Place, Place, Bool)>,
+  scale: SmallScale,
+  facing: Straight,
+) {
+  model = Model(4, 5, 4, cell => {
+    cube = try cubes.first_where(cube => cell == Vector { x: cube.0, y: cube.1, z: cube.2 })
+    if cube.3 { 'a' } else { 'b' }
+  })
+
+  expect_outlined(model, scale, facing)
+}
+
+test "at every scale, stairs from the side are outlined between their treads" {
+  stairs = Model(2, 3, 2, cell => if cell.z <= cell.x { Material.of("ab"[cell.z]) } else { none })
+  expect_outlined(stairs, each(1..=32), each(Facing.south, Facing.north))
+}
+
 test "air around a model, or above it, moves and cuts nothing" (
   size: (Side, Side, Side),
   holes: List<(Place, Place, Place)>,
