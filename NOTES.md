@@ -14,7 +14,8 @@ None.
 8. Each frame of a built model gets exactly the pixels and anchors that its `--show` text would get.
 9. Sliding a piece, or adding another after the rest, never makes the rest of my model jump, in any
    facing.
-10. Input that worked before there were parts gives the same three files, byte for byte.
+10. Input that worked before there were parts gives the same three files, byte for byte, but
+    for outlines beside a drop of one cube, and the places on the sheet that move with them.
 11. Drawing a shadow and then its view, with their anchors on one point, gives exactly the pixels that
     I get without `--split-shadows`.
 12. Repainting a model never changes its shadows.
@@ -27,7 +28,8 @@ None.
 - The sun is high, on the viewer's left and in front, and stays there as a model turns.
 - A crevice reaches a third of a cube from an inside corner, so at scales 1 and 2 few pixels get one.
 - An outline is one pixel wide. It lies on the far side of a silhouette, or of a jump in depth as
-  large as a drop of one cube, and has the nearer material's darkest shade.
+  large as a drop of one cube, and has the nearer material's darkest shade. In a diagonal view, a jump
+  between left and right neighbors has to be about a pixel larger, so that panels aren't speckled.
 - A ramp that runs out of steps stays at its darkest.
 - Views that share a place may have different anchors, and an anchor may lie outside its view.
 - A shadow with no pixels has its anchor at 0, 0, whatever grid its model is on. If no shadow has

@@ -97,9 +97,16 @@ pub spec fn Camera.scene(self, model: Model) -> Scene {
 // How far from the viewer a point is, over the ground, in `units` to a pixel up the screen.
 pub fn Camera.depth_of(self, point: Vector) -> Int { Vector { ..point, z: 0 }.dot(@up) / 8 }
 
-// Neighboring pixels that differ in depth by more than this get an outline. A drop of one cube
-// differs by its height and one pixel, and just counts. Any less would speckle narrow grooves.
-pub fn Camera.depth_jump(self) -> Int { @units * (@up.z + 7) / 8 }
+// Neighboring pixels that differ in depth by more than this get an outline.
+pub data DepthJump { vertical: Int, sideways: Int }
+
+// A drop of one cube just counts, since any less would speckle narrow grooves. It differs by its
+// height within a row, and by one more pixel between rows. A diagonal view asks for that pixel
+// within a row too, or a crate's panels would be speckled.
+pub fn Camera.depth_jump(self) -> DepthJump {
+  vertical = @units * (@up.z + 7) / 8
+  DepthJump { vertical, sideways: if @angle == :straight { vertical - @units } else { vertical } }
+}
 
 // The pixel that a point falls in, counted right and down from the anchor.
 pub fn Camera.pixel_of(self, point: Vector) -> (Int, Int) {

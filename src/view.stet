@@ -1,7 +1,7 @@
 // Draws a model from one of eight directions.
 part proofs/view
 
-import ./camera { Angle, Camera, Frame, Scale }
+import ./camera { Angle, Camera, DepthJump, Frame, Scale }
 import ./lighting
 import ./model { Model, Vector }
 import ./palette { Material, Palette, Ramp }
@@ -237,7 +237,7 @@ fn sample(model: Model, camera: Camera, x: Int, y: Int) -> Sample {
   }
 }
 
-fn paint(samples: [List<Sample>], width: Size, depth_jump: Int, palette: Palette) -> Picture {
+fn paint(samples: [List<Sample>], width: Size, depth_jump: DepthJump, palette: Palette) -> Picture {
   claim palette.covers(result)
   claim is_painted(result, samples, width)
   claim every y in 0..samples.size {
@@ -258,22 +258,22 @@ fn paint(samples: [List<Sample>], width: Size, depth_jump: Int, palette: Palette
   Picture { width, rows }
 }
 
-// The material whose outline covers this pixel: that of its nearest neighbor, if that's well in
-// front of it. Drawing outlines on the far side of a jump keeps thin posts from being eaten away.
-fn outliner(samples: [List<Sample>], x: Int, y: Int, depth_jump: Int) -> Material? {
+// The material whose outline covers this pixel: that of the nearest neighbor that's well in front
+// of it. Drawing outlines on the far side of a jump keeps thin posts from being eaten away.
+fn outliner(samples: [List<Sample>], x: Int, y: Int, depth_jump: DepthJump) -> Material? {
   claim if not is_surface(samples, x, y) { (result is not none) == borders_surface(samples, x, y) }
   claim result == patch_in(samples, x, y).outline(depth_jump)
 
   var nearest: Surface? = none
   for (column, row) in [(x, y + 1), (x - 1, y), (x + 1, y), (x, y - 1)] {
     if samples.get(row)?.get(column) is some(some(neighbor)) {
+      jump = if row == y { depth_jump.sideways } else { depth_jump.vertical }
+      if samples[y][x] is some(own) and own.depth - neighbor.depth <= jump { continue }
       if nearest is not some(other) or neighbor.depth < other.depth { nearest = neighbor }
     }
   }
 
-  front = try nearest
-  if samples[y][x] is some(own) and own.depth - front.depth <= depth_jump { return none }
-  front.material
+  nearest?.material
 }
 
 fn color_of(found: Sample, outline: Material?, palette: Palette) -> Color? {

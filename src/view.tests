@@ -100,7 +100,7 @@ test "a floating cube shadows the floor below it, and not the floor nearer the s
     ....699996........
     ....699996........
     .7776999967777777.
-    700009999111100007
+    700069999611100007
     700000011111100007
     700000011111000007
     700000000000000007

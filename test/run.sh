@@ -26,9 +26,9 @@ test "$(head -n 1 made/here/sheet.ppm)" = P6
 
 expect_exit 0 "$PROGRAM" "$(dirname "$0")/../examples/warehouse.txt" --out made/here
 expect_text made/here/sheet.json '"model": "forklift"'
-# These are the same bytes as before there were parts and frames.
+# These are the same bytes as before there were parts and frames, but for the outlines beside drops.
 (cd made/here && cat sheet.svg sheet.ppm sheet.json) | cksum > sum
-expect_text sum '3735441631 501364'
+expect_text sum '870748348 502123'
 
 expect_exit 0 "$PROGRAM" "$(dirname "$0")/../examples/lift.txt" --out made/here
 expect_text made/here/sheet.json '"frame": 5'

@@ -128,12 +128,18 @@ spec fn nearer(first: Surface?, second: Surface?) -> Surface? {
   if first is some(a) and (second is not some(b) or a.depth <= b.depth) { first } else { second }
 }
 
-spec fn Patch.outline(self, depth_jump: Int) -> Material? {
-  front = try nearer(nearer(nearer(@below, @left), @right), @above)
-  if @own is some(own) and own.depth - front.depth <= depth_jump { none } else { front.material }
+spec fn Patch.in_front(self, neighbor: Surface?, jump: Int) -> Surface? {
+  if @own is some(own) and own.depth - (try neighbor).depth <= jump { none } else { neighbor }
 }
 
-spec fn ink(patch: Patch, depth_jump: Int, ramps: Map<Material, Ramp>) -> Color? {
+spec fn Patch.outline(self, depth_jump: DepthJump) -> Material? {
+  DepthJump { vertical, sideways } = depth_jump
+  (below, above) = (@in_front(@below, vertical), @in_front(@above, vertical))
+  (left, right) = (@in_front(@left, sideways), @in_front(@right, sideways))
+  nearer(nearer(nearer(below, left), right), above)?.material
+}
+
+spec fn ink(patch: Patch, depth_jump: DepthJump, ramps: Map<Material, Ramp>) -> Color? {
   opaque
   if patch.outline(depth_jump) is some(material) { return (try ramps.get(material))[0] }
   own = try patch.own
