@@ -149,6 +149,12 @@ test "a stud's top is outlined on its left and right" {
     == ["70000777700007", "70007000070007", "70007000070007", "70001111121007"]
 }
 
+test "a shadow reaches the last column of a face, whose middle is on the face's edge" {
+  posts = view_of("..a .a.;..a .a.;..a .a.;..a .a.", 5, :south)
+  expect row_above(posts, 5) == "711111322227"
+  for pixels in 1..=9 { expect row_above(posts, pixels).ends_with("27") }
+}
+
 test "from a corner, both back edges of a block are outlined in its own darkest shade" {
   expect sketch_of(view_of("aaa aaa aaa;... ... b..", 6, :south_east).picture) == """
     ............77............
