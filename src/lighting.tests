@@ -60,3 +60,47 @@ test "every face is shaded as README.md says" (places: List<(Place, Place, Place
     }
   }
 }
+
+// Points on the struck face itself, a few units to each side of the hit but inside the face's
+// edges.
+fn points_around(hit: Hit, across: Vector, along: Vector, units: Int) -> List<Vector> {
+  on_face = hit.point.minus(hit.normal)
+  [(-6, -6), (-6, 6), (6, -6), (6, 6)].map(((a, b)) => {
+    var point = on_face
+    for (axis, shift) in [(across, a), (along, b)] {
+      from_edge = hit.point.dot(axis).floor_mod(units)
+      point = point.plus(axis.times((from_edge + shift).clamp(1, units - 1) - from_edge))
+    }
+
+    point
+  })
+}
+
+type Side = Int where 3 <= it <= 4
+type SmallScale = Int where 1 <= it <= 7
+
+test "each pixel is lit or shadowed as its face is around it, even on the face's very edge" (
+  places: List<(Place, Place, Place)>,
+  size: (Side, Side),
+  scale: SmallScale,
+  angle: Angle,
+) {
+  cubes = Set.of(places.map(((x, y, z)) => Vector { x, y, z })).keys()
+  model = Model(size.0, size.1, 3, cell => if cubes.has(cell) { 'a' } else { none })
+  camera = Camera(model, scale, angle)
+  frame = camera.frame(model)
+  for y in frame.top..frame.top + frame.height {
+    for x in frame.left..frame.left + frame.width {
+      hit = rays.trace(model, camera.ray(x, y)) else continue
+      (face_steps, _, across, along) = faces_seen(angle).first_where(face => face.1 == hit.normal)
+        else panic("a face that isn't seen")
+      shadowed = points_around(hit, across, along, camera.units).count(point => {
+        face_steps < 2 and cubes.any(cube => hides_sun(cube, point, camera))
+      })
+
+      // Where a shadow ends right at the pixel's middle, either shade will do.
+      shadow = steps_down(model, camera, hit) - face_steps - Int(is_in_crevice(model, camera, hit))
+      expect if shadow == 1 { shadowed > 0 } else { shadow == 0 and shadowed < 4 }
+    }
+  }
+}
