@@ -15,7 +15,8 @@ None.
 9. Sliding a piece, or adding another after the rest, never makes the rest of my model jump, in any
    facing.
 10. Input that worked before there were parts gives the same three files, byte for byte, but
-    for outlines beside a drop of one cube, and the places on the sheet that move with them.
+    for outlines beside a drop of one cube, shadows on the very edge of a face, and the places on the
+    sheet that move with those.
 11. Drawing a shadow and then its view, with their anchors on one point, gives exactly the pixels that
     I get without `--split-shadows`.
 12. Repainting a model never changes its shadows.
@@ -25,6 +26,7 @@ None.
   grid, which changes a model's width by under 7% between a straight view and a diagonal one.
 - A cube gets a pixel if it covers that pixel's middle. A middle that's exactly on an edge goes to
   the same side in every facing, so a view can sit half a pixel right of its anchor, or above it.
+- A pixel on the very edge of a face is lit or shadowed as that face is just inside the edge.
 - The sun is high, on the viewer's left and in front, and stays there as a model turns.
 - A crevice reaches a third of a cube from an inside corner, so at scales 1 and 2 few pixels get one.
 - An outline is one pixel wide. It lies on the far side of a silhouette, or of a jump in depth as

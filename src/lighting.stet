@@ -19,7 +19,8 @@ pub fn steps_down(model: Model, camera: Camera, hit: Hit) -> Size {
   face = face_of(hit, camera)
 
   // A face that's turned from the sun is already as dark as a shadow would make it.
-  shadow = if face != :shaded and is_in_shadow(model, camera, hit.point) { 1 } else { 0 }
+  point = hit.inside_edges(camera.units)
+  shadow = if face != :shaded and is_in_shadow(model, camera, point) { 1 } else { 0 }
   face.steps_down + shadow + if is_in_crevice(model, camera, hit) { 1 } else { 0 }
 }
 

@@ -11,7 +11,7 @@ pub data Ray { origin: Vector, direction: Vector, units: Int } where units >= 2,
 pub data Hit {
   material: Material,
   normal: Vector,  // The way that the struck face looks.
-  point: Vector,   // Just off that face, so that another ray can start there.
+  point: Vector,   // One unit off that face, and at least one inside its edges.
 }
 
 // A ray's progress along one axis.
@@ -141,19 +141,26 @@ pub fn trace(model: Model, ray: Ray) -> Hit? {
 
     if model.cube(cell) is some(material) {
       on_face = origin.plus(direction.times(time).over(ticks))
-      return Hit { material, normal, point: nearest_inside(cell.plus(normal), on_face, units) }
+      point = nearest_inside(cell.plus(normal), on_face, units, margin: 1)
+      return Hit { material, normal, point }
     }
   }
 
   none
 }
 
-fn nearest_inside(cell: Vector, point: Vector, units: Int) -> Vector {
+// Where a ray to the sun starts: one unit off the face, and at least two inside its edges. The sun
+// slants as far left as forward, so from only one inside it would light the face as if beyond them.
+pub fn Hit.inside_edges(self, units: Int) -> Vector {
+  nearest_inside(@point.over(units), @point, units, margin: 2).minus(@normal)
+}
+
+fn nearest_inside(cell: Vector, point: Vector, units: Int, margin: Int) -> Vector {
   corner = cell.times(units)
   Vector {
-    x: point.x.clamp(corner.x + 1, corner.x + units - 1),
-    y: point.y.clamp(corner.y + 1, corner.y + units - 1),
-    z: point.z.clamp(corner.z + 1, corner.z + units - 1),
+    x: point.x.clamp(corner.x + margin, corner.x + units - margin),
+    y: point.y.clamp(corner.y + margin, corner.y + units - margin),
+    z: point.z.clamp(corner.z + margin, corner.z + units - margin),
   }
 }
 
