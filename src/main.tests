@@ -305,6 +305,14 @@ test "a folder that can't be made" with scenarios {
   with_tool(() => { expect run_command("shades cube -o bar").exit_code == 3 })
 }
 
+test "a folder's name may end in /." with scenarios {
+  with_tool(() => {
+    expect run_command("shades cube --out made/.") == CommandResult {}
+    outcome = run_command("made/sheet.json --show cube")
+    expect outcome.exit_code == 1 and outcome.stderr.starts_with("made/sheet.json:1:")
+  })
+}
+
 test "two runs at once don't mix their files" with scenarios {
   (first, second) = (each("", "shadow --split-shadows"), each("", "shadow --split-shadows"))
   with_tool(() => {
