@@ -18,9 +18,9 @@ fn with_tool(scene: fn()) {
   scenarios.run(main, autostart: false, files: files, scene)
 }
 
-fn saved_files() -> List<List<u8>?> {
+fn saved_files(folder: Str = "out") -> List<List<u8>?> {
   [".svg", ".ppm", ".json", "-shadows.svg", "-shadows.ppm"].map(
-    ending => read_file_bytes("out/sheet{ending}")
+    ending => read_file_bytes("{folder}/sheet{ending}")
   )
 }
 
@@ -310,6 +310,22 @@ test "a folder's name may end in /." with scenarios {
     expect run_command("shades cube --out made/.") == CommandResult {}
     outcome = run_command("made/sheet.json --show cube")
     expect outcome.exit_code == 1 and outcome.stderr.starts_with("made/sheet.json:1:")
+  })
+}
+
+test "final dots in a folder's name change nothing, whether a save works or not" with scenarios {
+  folder = each("new", "new/deep", "./new", "new.", "out", "out/..", "out/../out", ".", "bar")
+  dots = each("/.", "/./.", "//.", "/.//./.")
+  inputs = each("cube", "cube shadow --split-shadows", "out/sheet.svg")
+  with_tool(() => {
+    expect run_command("shades shadow bar -o out -s 1 --split-shadows") == CommandResult {}
+    write_file("out/sheet.svg", "model dot\nlayer\na\n")
+    outcomes = [dots, ""].map(ending => {
+      outcome = run_command("shades {inputs} -s 1 -o {folder}{ending}")
+      (outcome, saved_files(folder))
+    })
+
+    expect outcomes[0] == outcomes[1]
   })
 }
 

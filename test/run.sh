@@ -55,6 +55,11 @@ ln -s linked/assets shortcut
 expect_exit 0 "$PROGRAM" cube.txt --out shortcut --scale 8
 expect_text linked/assets/sheet.json '"scale": 8'
 
+expect_exit 0 "$PROGRAM" cube.txt --out shortcut/. --scale 7
+expect_text linked/assets/sheet.json '"scale": 7'
+expect_exit 0 "$PROGRAM" cube.txt --out "$PWD/dotted/here/./."
+expect_text dotted/here/sheet.json '"scale": 4'
+
 ln -s assets/sheet.ppm linked/sheet-shadows.ppm
 rm linked/sheet.*
 echo 'shadow #202020' > shadow.txt
