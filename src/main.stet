@@ -81,6 +81,17 @@ fn make_outputs(catalog: Catalog, scale: Scale, split_shadows: Bool) -> Outputs 
   }
 }
 
+// A Path that ends in `/.` can't be given the slash that locks a folder, so those dots are cut off.
+fn folder_path(out: cli.File) -> Path {
+  if not out.text().ends_with("/.") { return out.path() }
+  names = out.setting().split_settings("/")
+  last = names.find_last_where(name => name != "." and name != "") else 0
+  var folder = names[0]
+  for name in names[1..last + 1] { folder = "{folder}/{name}" }
+  if folder.is_empty() { folder = "{folder}/" }  // The root keeps its slash.
+  "{folder}"
+}
+
 fn svg_in(folder: Path) -> Path { "{folder}/sheet.svg" }
 fn ppm_in(folder: Path) -> Path { "{folder}/sheet.ppm" }
 fn shadow_svg_in(folder: Path) -> Path { "{folder}/sheet-shadows.svg" }
@@ -176,7 +187,7 @@ fn run(options: Options) {
   if options.show is some(name) { show(catalog, name) }
   if options.out is some(folder) {
     outputs = make_outputs(catalog, options.scale, options.split_shadows)
-    save(folder.path(), outputs, options.files) catch io.Error(e) { fail not_saved("{e}") }
+    save(folder_path(folder), outputs, options.files) catch io.Error(e) { fail not_saved("{e}") }
   }
 }
 

@@ -314,7 +314,7 @@ test "a folder's name may end in /." with scenarios {
 }
 
 test "final dots in a folder's name change nothing, whether a save works or not" with scenarios {
-  folder = each("new", "new/deep", "./new", "new.", "out", "out/..", "out/../out", ".", "bar")
+  folder = each("new", "new/deep", "./new", "new.", "out", "out/..", "out/../out", ".", "/", "bar")
   dots = each("/.", "/./.", "//.", "/.//./.")
   inputs = each("cube", "cube shadow --split-shadows", "out/sheet.svg")
   with_tool(() => {
