@@ -132,6 +132,14 @@ test "mistakes in models" {
   expect mistake_in("model a;layer;..;model b") == (2, :empty_model)
 }
 
+test "a layer's count of rows is reported before the next layer's mistakes, and after its own" {
+  expect mistake_in("model m;layer;ww;ww;layer;ww;layer;ww;wq") == (6, :uneven_layer)
+  expect mistake_in("model m;layer;ww;layer;ww;ww;layer x0;ww") == (5, :uneven_layer)
+  expect mistake_in("part m;layer;layer;wq") == (3, :empty_layer)
+  expect mistake_in("model m;layer;ww;ww;layer;wq;layer;ww;ww") == (7, :unknown_letter)
+  expect mistake_in("model m;layer;ww;layer;ww;ww;wq;layer;ww") == (8, :unknown_letter)
+}
+
 test "mistakes in parts" {
   expect mistake_in("part a b") == (2, :bad_part)
   expect mistake_in("part a;layer;w;{each("part", "model")} a") == (5, :second_part)
