@@ -211,6 +211,37 @@ test "a mistake in the layers comes before one in a put" {
   expect mistake_in_host("layer;w;layer;w;w;put p at") == (8, :uneven_layer)
 }
 
+table Slip     | line: Str {
+  bad_layer    | "layer x0"
+  bad_letter   | "q"
+  long_row     | "ww"
+  spaced_row   | "w w"
+  bad_material | "material"
+  bad_put      | "put q"
+  good_put     | "put p"
+  bad_model    | "model"
+  next_model   | "model n"
+}
+
+type RowCount = Int where 0 <= it <= 2
+
+test "nothing on or below a layer line hides a mistake above it" (layers: List<(RowCount, Slip?)>) {
+  var lines = List<Str>()
+  for (rows, slip) in layers {
+    lines.push("layer")
+    lines.grow_by(rows, "w")
+    if slip is some(typed) { lines.push(typed.line) }
+  }
+
+  shown = mistake_in_host(lines.join(";"))
+  for at, line in lines {
+    // A model that has no cubes yet may still get some.
+    if line.starts_with("layer") and mistake_in_host(lines[..at].join(";")) is some(above) {
+      expect above.1 == :empty_model or shown == above
+    }
+  }
+}
+
 test "a put of any size that goes too far is a mistake" {
   far = each("129", "72057594037927936", "9223372036854775807", "99999999999999999999")
   at = each("{far} 0 0", "0 -{far} 0", "0 0 {far}")
