@@ -54,10 +54,12 @@ None.
 - A row that's just `layer`, `model`, `material` or `shadow` is read as that word, and not as cubes.
   So `--show` gives a frame that has such a row one more column of air on each side.
 - A model or part with no cubes is a mistake, and so is drawing with no models. Only the first
-  mistake is shown.
+  mistake is shown. A layer with too few rows, too many or none comes after any mistake among its
+  own rows, and before any on or below the next `layer` line.
 - A save that fails or is cut short may leave sheets with no index, until the command is run again.
 - A save is refused, and changes nothing, if a file that it would write is a symbolic link. The
   folder itself may be one.
+- A final `/.` in `--out` changes nothing, so `o/./.` is `o` and `./.` is `.`.
 - A save without `--split-shadows` removes `sheet-shadows.svg` and `sheet-shadows.ppm`, whoever made
   them. It leaves an input, a link or a folder that has one of those names.
 - A save keeps the sheets' permissions, but the index gets those of a new file.

@@ -87,6 +87,7 @@ pub fn Catalog.read(edit self, text: Str) {
       ["layer", ..] => {
         edit open = draft else fail Mistake { line, problem: :stray_layer }
         if open.built is not none { fail Mistake { line, problem: :after_put } }
+        open.check_last_layer()
         repeat = parse_repeat(words[1..]) else fail Mistake { line, problem: :bad_layer }
         open.layers.push(Layer { line, repeat })
       }
@@ -226,18 +227,21 @@ fn Draft.add_row(edit self, line: Int, content: Str, palette: Palette) {
   @layers[@layers.size - 1].rows.push(row)
 }
 
+// A layer's rows are counted as soon as it ends, so that no later mistake is shown first.
+fn Draft.check_last_layer(self) {
+  layer = @layers.last() else return
+  if layer.rows.is_empty() { fail Mistake { line: layer.line, problem: :empty_layer } }
+  if layer.rows.size != @layers[0].rows.size {
+    fail Mistake { line: layer.line, problem: :uneven_layer }
+  }
+}
+
 // The layers end at the first put, or else with the draft.
 fn Draft.close_layers(edit self) {
   if @layers.is_empty() or @built is not none { return }
+  @check_last_layer()
   var stack = List<Size>()  // Which layer is at each height.
-  for at, layer in @layers {
-    if layer.rows.is_empty() { fail Mistake { line: layer.line, problem: :empty_layer } }
-    if layer.rows.size != @layers[0].rows.size {
-      fail Mistake { line: layer.line, problem: :uneven_layer }
-    }
-
-    stack.grow_by(layer.repeat, at)
-  }
+  for at, layer in @layers { stack.grow_by(layer.repeat, at) }
 
   // A layer is typed as it's seen from above, so its last row is the front.
   bottom = @layers[0].rows
