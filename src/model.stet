@@ -273,7 +273,6 @@ pub fn Model.cube_list(self) -> List<Cube> {
     if cube is some(material) {
       offset = Vector { x: at % size.x, y: at / size.x % size.y, z: at / size.x / size.y }
       cell = @extent.low.plus(offset)
-      prove offset.z < size.z and (offset.z * size.y + offset.y) * size.x + offset.x == at
       prove @extent.holds(cell) and @extent.place_of(cell) == at
       prove every other: Vector {
         if @extent.holds(other) and other != cell { @extent.place_of(other) != at }

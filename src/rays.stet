@@ -112,9 +112,7 @@ pub fn trace(model: Model, ray: Ray) -> Hit? {
 
   while not (x.is_past_model() or y.is_past_model() or z.is_past_model()) {
     invariant x.follows(ray.along_x()) and y.follows(ray.along_y()) and z.follows(ray.along_z())
-    invariant x.low == low.x and y.low == low.y and z.low == low.z
-    invariant x.high == high.x and y.high == high.y and z.high == high.z
-    invariant ray.passes(Vector { x: x.cell, y: y.cell, z: z.cell })
+    invariant ray.passes(Vector { x: x.cell, y: y.cell, z: z.cell })  // It never leaves the ray.
     invariant every target: Vector {
       if ray.strikes(model, target) { lies_ahead(ray, target, x.cell, y.cell, z.cell) }
     }

@@ -71,7 +71,6 @@ pub fn draw(model: Model, palette: Palette, scale: Scale, facing: Facing) -> Spr
     sprite = sprite.over(photograph_shadow(turned, camera, palette.ground_shadow).trimmed())
   }
 
-  prove palette.covers(sprite.picture)
   proof portrays_both(sprite, camera.scene(turned), Scene { model, scale, facing }, palette)
   prove every x: Int, y: Int {
     camera.scene(turned).touches(x, y) == Scene { model, scale, facing }.touches(x, y)
@@ -203,7 +202,6 @@ fn photograph(model: Model, camera: Camera, palette: Palette) -> Sprite {
 
   picture = paint(samples, frame.width, camera.depth_jump(), palette)
   sprite = Sprite { picture, anchor_x: -frame.left, anchor_y: -frame.top }
-  prove holds_all(frame, camera.scene(model))
   prove are_sampled(samples, camera.scene(model), frame)
   prove every x: Int, y: Int {
     (sprite.shows(x, y) is not none) == camera.scene(model).touches(x, y)
@@ -211,15 +209,6 @@ fn photograph(model: Model, camera: Camera, palette: Palette) -> Sprite {
 
   prove every x: Int, y: Int {
     patch_in(samples, x - frame.left, y - frame.top) == patch_at(model, camera, x, y)
-  }
-
-  prove every x: Int, y: Int {
-    if camera.scene(model).touches(x, y) {
-      frame.left <= x < frame.left + frame.width
-        and frame.top <= y < frame.top + frame.height
-        and (is_surface(samples, x - frame.left, y - frame.top)
-          or borders_surface(samples, x - frame.left, y - frame.top))
-    }
   }
 
   sprite

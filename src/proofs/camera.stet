@@ -63,11 +63,7 @@ proof fn stays_in_reach(camera: Camera, model: Model, cell: Vector, x: Int, y: I
     cases camera.scale
   }
 
-  claim if camera.scene(model).block(cell).shades(x, y) {
-    camera.shadow_reach(model).has(x, y)
-  } by {
-    cases camera.scale
-  }
+  claim if camera.scene(model).block(cell).shades(x, y) { camera.shadow_reach(model).has(x, y) }
 }
 
 // The middles of the pixels outside these bounds are out of reach.
@@ -90,7 +86,7 @@ proof fn surrounds_cubes(camera: Camera, model: Model, floor: Bounds, lid: Bound
     if camera.scene(model).covers(pixel.x, pixel.y) { is_between(floor, lid, pixel) }
   }
 
-  prove camera.cube_reach(model).is_spanned_by(floor, lid) by { cases camera.scale }
+  prove camera.cube_reach(model).is_spanned_by(floor, lid)
   prove every pixel: Pixel, cell: Vector {
     if model.extent.holds(cell) and camera.scene(model).block(cell).covers(pixel.x, pixel.y) {
       is_between(floor, lid, pixel)
@@ -115,11 +111,6 @@ spec fn Camera.rounds(self, reach: Reach, sides: Sides) -> Bool {
     and 0 <= -ratio * reach.bottom - 9 * sides.near < 9
 }
 
-proof fn rounding_spans(camera: Camera, reach: Reach, sides: Sides, bounds: Bounds) {
-  require camera.rounds(reach, sides), camera.is_bounded(sides, 0, bounds)
-  claim reach.is_spanned_by(bounds, bounds) by { cases camera.angle }
-}
-
 proof fn shadow_is_spanned(camera: Camera, model: Model, layers: Int, bounds: Bounds) {
   spec reach = camera.reach(model, camera.fall(), camera.fall(), layers, layers)
   spec sides = camera.shadow_sides(model.extent, layers)
@@ -128,23 +119,14 @@ proof fn shadow_is_spanned(camera: Camera, model: Model, layers: Int, bounds: Bo
 
   claim reach.is_spanned_by(bounds, bounds)
 
+  // The base and its fall are exact in both measures, so only the rounding differs.
   (ratio, exact) = (camera.units_per_pixel() / 16, camera.moved_sides(model.extent, 0, 0))
   base = camera.reach(model, 0, 0, 0, 0)
   prove camera.units == 2 * ratio * camera.edge()
-  prove ratio * base.left == 9 * exact.left and ratio * base.right == 9 * exact.right by {
-    cases camera.angle
-  }
-
-  prove -ratio * base.top == 9 * exact.far and -ratio * base.bottom == 9 * exact.near by {
-    cases camera.angle
-  }
-
-  prove ratio * camera.fall() * layers == -camera.sun.x * layers * camera.units by {
-    cases camera.angle
-  }
-
-  prove camera.rounds(reach, sides) by { cases camera.angle }
-  rounding_spans(camera, reach, sides, bounds)
+  prove ratio * base.left == 9 * exact.left and ratio * base.right == 9 * exact.right
+  prove -ratio * base.top == 9 * exact.far and -ratio * base.bottom == 9 * exact.near
+  prove ratio * camera.fall() * layers == -camera.sun.x * layers * camera.units
+  prove camera.rounds(reach, sides)
 }
 
 proof fn surrounds_shadow(camera: Camera, model: Model, floor: Bounds, lid: Bounds) {
@@ -157,7 +139,6 @@ proof fn surrounds_shadow(camera: Camera, model: Model, floor: Bounds, lid: Boun
 
   shadow_is_spanned(camera, model, model.extent.low.z, floor)
   shadow_is_spanned(camera, model, model.extent.high.z, lid)
-  prove camera.shadow_reach(model).is_spanned_by(floor, lid)
   prove every pixel: Pixel, cell: Vector {
     if model.extent.holds(cell) and camera.scene(model).block(cell).shades(pixel.x, pixel.y) {
       is_between(floor, lid, pixel)

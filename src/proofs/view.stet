@@ -110,14 +110,6 @@ spec fn are_sampled(samples: [List<Sample>], scene: Scene, frame: Frame) -> Bool
   }
 }
 
-spec fn holds_all(frame: Frame, scene: Scene) -> Bool {
-  every pixel: Pixel { holds(frame, scene, pixel) }
-}
-
-spec fn holds(frame: Frame, scene: Scene, pixel: Pixel) -> Bool {
-  frame.surrounds(pixel.x, pixel.y) or not scene.covers(pixel.x, pixel.y)
-}
-
 // Why a model looks the same with and without its shadow: each of its pixels gets its ink from five
 // rays, whatever the frame around them is.
 
