@@ -1,25 +1,17 @@
 # Notes
 
-## Open questions about the spec
-None.
-
 ## Rules that must always hold
-1. Every visible pixel is one of the shades that I supplied.
-2. Cutting a view out of the sheet, where the index says, gives me that whole view and nothing else.
-3. Two views share a place exactly when they match pixel for pixel.
-4. Different views never overlap.
-5. Each view's anchor marks the same ground point, so my model doesn't jump as it turns.
-6. I never get an index beside a sheet that it doesn't describe.
-7. A typing mistake is reported with its line, and leaves my last sheet alone.
-8. Each frame of a built model gets exactly the pixels and anchors that its `--show` text would get.
-9. Sliding a piece, or adding another after the rest, never makes the rest of my model jump, in any
-   facing.
-10. Input that worked before there were parts gives the same three files, byte for byte, but
-    for outlines beside a drop of one cube, shadows on the very edge of a face, and the places on the
-    sheet that move with those.
-11. Drawing a shadow and then its view, with their anchors on one point, gives exactly the pixels that
-    I get without `--split-shadows`.
-12. Repainting a model never changes its shadows.
+- Every visible pixel is one of the shades that I supplied.
+- Cutting a view out of the sheet, where the index says, gives me that whole view and nothing else.
+- Two views share a place exactly when they match pixel for pixel, and any others never overlap.
+- My model never jumps. Each view's anchor marks the same ground point as it turns, and sliding a
+  piece, or adding another after the rest, doesn't move the rest in any facing.
+- Each frame of a built model gets exactly the pixels and anchors that its `--show` text would get.
+- Drawing a shadow and then its view, with their anchors on one point, gives exactly the pixels that
+  I get without `--split-shadows`.
+- Repainting a model never changes its shadows.
+- I never get an index beside a sheet that it doesn't describe.
+- A typing mistake is reported with its line, and leaves my last sheet alone.
 
 ## Other rules
 - The camera looks down at about 30 degrees, with no perspective. Edges are rounded to suit the pixel

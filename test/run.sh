@@ -26,7 +26,8 @@ test "$(head -n 1 made/here/sheet.ppm)" = P6
 
 expect_exit 0 "$PROGRAM" "$(dirname "$0")/../examples/warehouse.txt" --out made/here
 expect_text made/here/sheet.json '"model": "forklift"'
-# These are the same bytes as before there were parts and frames, but for the outlines beside drops.
+# A new checksum means that users' sheets change. If that wasn't meant, mend the code. If it was,
+# compare the old and new sheet.svg by eye, put the new sum here, and say in the commit what changed.
 (cd made/here && cat sheet.svg sheet.ppm sheet.json) | cksum > sum
 expect_text sum '870748348 502123'
 
