@@ -183,6 +183,41 @@ test "a put can't make frame counts differ" with scenarios {
   )
 }
 
+test "a row can't follow a put" with scenarios {
+  expect_mistake(
+    "part dot;layer;a;model m;layer;aa;put dot at 0 0 1;aa",
+    "m.txt:11: layers and rows have to come before the first put",
+  )
+}
+
+test "a model of only air is reported before a later model's mistake" with scenarios {
+  expect_mistake("model m;layer x2;..;model n;layer;q", "m.txt:4: this model has no cubes")
+}
+
+test "a wrong letter is reported with its own file, line and column" with scenarios {
+  with_tool(() => {
+    write_file("m.txt", "model m\nlayer\n  a.q\n")
+    expect run_command("shades m.txt --out out") == CommandResult {
+      exit_code: 1,
+      stderr: "m.txt:3:5: no material line above gives shades for this letter\n",
+    }
+  })
+}
+
+test "--show prints no comments, indents, repeats or air above the cubes" with scenarios {
+  with_tool(() => {
+    shades = "material a 101010 606060  // no # is needed\r\nmaterial B #201000\r"
+    layers = "layer x2  // twice\r\n  aB.\r\n  aaa\r\n\r\nlayer\n..B\n...\nlayer x3\n...\n..."
+    write_file("m.txt", "{shades}// a step\rmodel step\n{layers}")
+    expect run_command("m.txt --show step")
+      == printed("model step;layer;aB.;aaa;layer;aB.;aaa;layer;..B;...")
+  })
+}
+
+test "layers of only air give their base to a put" with scenarios {
+  expect_shown("part dot;layer;a;model m;layer x2;..;put dot at 2..2 0 0", "model m.0;layer;...a")
+}
+
 test "a refused --show prints and saves nothing" with scenarios {
   (arguments, exit_code) = each(
     ("cube --show bar", 2),
@@ -289,6 +324,40 @@ test "an input is never overwritten" with scenarios {
     }
 
     expect read_file(name) == "model cube\nlayer\na\n"
+  })
+}
+
+test "a lone input with the index's name is never overwritten" with scenarios {
+  with_tool(() => {
+    write_models("sheet.json", "model cube;layer;a")
+    expect run_command("sheet.json --out .") == CommandResult {
+      exit_code: 2,
+      stderr: "sprites: sheet.json is an input, and would be overwritten\n",
+    }
+  })
+}
+
+test "of several inputs in the way, a save names the views, then the index, then the shadows"
+    with scenarios {
+  names = ["sheet.svg", "sheet.ppm", "sheet.json", "sheet-shadows.svg", "sheet-shadows.ppm"]
+  in_the_way = names[each(0..5)..]
+  with_tool(() => {
+    for name in in_the_way { write_file(name, "") }
+    inputs = in_the_way.reversed().join(" ")
+    expect run_command("shades shadow cube {inputs} -o . --split-shadows").stderr
+      == "sprites: {in_the_way[0]} is an input, and would be overwritten\n"
+  })
+}
+
+test "a file with a shadow sheet's name is removed, whoever made it" with scenarios {
+  with_tool(() => {
+    write_models("out/sheet-shadows.svg", "model old;layer;a")
+    expect run_command("shades shadow cube --out out") == CommandResult {}
+    expect saved_files().map(file => file is not none) == [true, true, true, false, false]
+    expect run_command("out/sheet-shadows.svg --show old") == CommandResult {
+      exit_code: 2,
+      stderr: "sprites: \"out/sheet-shadows.svg\": no such file or folder\n",
+    }
   })
 }
 
