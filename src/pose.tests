@@ -1,5 +1,5 @@
 import ./palette { Palette }
-import ./view { Facing }
+import ./view { Content, Facing }
 
 fn block(width: Size, depth: Size, material: Material) -> Pose {
   Pose(Model(width, depth, 1, _ => material))
@@ -76,5 +76,6 @@ test "a put moves no pixel of the rest of the model" (
   })
 
   palette = Palette { ramps: Map.of_pairs([('a', [0, 1, 2, 3, 4])]), ground_shadow: 9 }
-  expect view.draw(rest, palette, scale, facing) == view.draw(alone.grid, palette, scale, facing)
+  expect Content.whole_views.draw(rest, palette, scale, facing)
+    == Content.whole_views.draw(alone.grid, palette, scale, facing)
 }

@@ -13,7 +13,12 @@ const shades = """
 fn view_of(layers: Str, scale: Scale, facing: Facing, ground_shadow: Color? = none) -> Sprite {
   var catalog = Catalog { palette: Palette { ground_shadow } }
   catalog.read("{shades}\nmodel m\nlayer\n" + layers.replace(";", " layer ").replace(" ", "\n"))
-  draw(catalog.models["m"].poses[0].grid, catalog.palette, scale, facing)
+  Content.whole_views.draw(catalog.models["m"].poses[0].grid, catalog.palette, scale, facing)
+}
+
+// The shadow's color is 8.
+fn shadow_of(model: Model, scale: Scale, facing: Facing) -> Sprite {
+  Content.shadows_only.draw(model, Palette { ground_shadow: 8 }, scale, facing)
 }
 
 // Where each pixel of this color is, counted from the anchor.
@@ -76,7 +81,7 @@ test "a shadow falls on the ground behind and to the right, if it has a color" {
 }
 
 test "a shadow that's drawn alone includes the ground under and behind the model" {
-  shadow = draw_shadow(Model(1, 1, 2, _ => 'a'), 8, 4, :south)
+  shadow = shadow_of(Model(1, 1, 2, _ => 'a'), 4, :south)
   expect (shadow.anchor_x, shadow.anchor_y) == (2, 3)
   expect sketch_of(shadow.picture) == """
     ...88888
@@ -88,7 +93,7 @@ test "a shadow that's drawn alone includes the ground under and behind the model
 
 test "a shadow that falls between the middles of pixels is empty, on any grid" {
   speck = Model(1, 1, each(4, 9), cell => if cell.z == 3 { 'a' } else { none })
-  expect draw_shadow(speck, 8, 1, each(Facing.all))
+  expect shadow_of(speck, 1, each(Facing.all))
     == Sprite { picture: Picture.clear(0, 0), anchor_x: 0, anchor_y: 0 }
 }
 
@@ -261,7 +266,7 @@ fn outlines_at(model: Model, scale: Scale, x: Int, y: Int) -> List<Color> {
 
 fn expect_outlined(model: Model, scale: Scale, facing: Facing) {
   palette = Palette { ramps: Map.of_pairs([('a', [7, 0, 0, 0, 0, 0]), ('b', [6, 0, 0, 0, 0, 0])]) }
-  (sprite, turned) = (draw(model, palette, scale, facing), turn(model, facing))
+  (sprite, turned) = (Content.whole_views.draw(model, palette, scale, facing), turn(model, facing))
   for y, row in sprite.picture.rows {
     for x, pixel in row {
       wanted = outlines_at(turned, scale, x - sprite.anchor_x, y - sprite.anchor_y)
@@ -305,15 +310,18 @@ test "air around a model, or above it, moves and cuts nothing" (
     model.cube(cell.minus(Vector { x: 1, y: 2, z: 0 }))
   })
 
-  (tight, loose) = (draw(model, palette, scale, facing), draw(padded, palette, scale, facing))
+  (tight, loose) = (
+    Content.whole_views.draw(model, palette, scale, facing),
+    Content.whole_views.draw(padded, palette, scale, facing),
+  )
   expect tight == loose
-  expect draw_shadow(model, 9, scale, facing) == draw_shadow(padded, 9, scale, facing)
+  expect shadow_of(model, scale, facing) == shadow_of(padded, scale, facing)
 }
 
 test "a mast with no ground shadow is drawn on a narrow picture" {
   mast = Model(1, 1, 100, _ => 'a')
   palette = Palette { ramps: Map.of_pairs([('a', [0])]) }
-  expect photograph(mast, Camera(mast, 4, :straight), palette).picture.width <= 7
+  expect draw_model(mast, Camera(mast, 4, :straight), palette).picture.width <= 7
 }
 
 fn expect_little_trimmed(drawn: Sprite) {
@@ -331,8 +339,8 @@ test "a solid model is drawn on little more than the pixels that are kept" (
 ) {
   palette = Palette { ramps: Map.of_pairs([('a', [0])]) }
   model = Model(size.0, size.1, size.2, _ => 'a')
-  expect_little_trimmed(photograph(model, Camera(model, scale, angle), palette))
-  expect_little_trimmed(photograph_shadow(model, Camera(model, scale, angle), 9))
+  expect_little_trimmed(draw_model(model, Camera(model, scale, angle), palette))
+  expect_little_trimmed(draw_shadow(model, Camera(model, scale, angle), 9))
 }
 
 type Air = Int where 0 <= it <= 12
@@ -352,7 +360,7 @@ test "the air around a model adds no pixels to draw" (
 
   model = turn(padded, facing)
   palette = Palette { ramps: Map.of_pairs([('a', [0])]) }
-  expect_little_trimmed(photograph(model, Camera(model, scale, facing.angle), palette))
+  expect_little_trimmed(draw_model(model, Camera(model, scale, facing.angle), palette))
 
   // A shadow may be too thin to keep any pixel, so this compares it with the bare block's.
   frames = [turn(block, facing), model].map(

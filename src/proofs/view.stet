@@ -1,6 +1,59 @@
+// What a view promises, and why the drawing keeps those promises.
+part of view
+
+// With its anchor on the ground point, the sprite shows each cube, its outline and its shadow where
+// they belong, however far they reach. It shows nothing else.
+pub spec fn portrays(sprite: Sprite, scene: Scene, shadow: Color?) -> Bool {
+  opaque
+  every x: Int, y: Int { belongs(sprite.shows(x, y), scene, shadow, x, y) }
+}
+
+spec fn belongs(pixel: Color?, scene: Scene, shadow: Color?, x: Int, y: Int) -> Bool {
+  if scene.touches(x, y) {
+    pixel is not none
+  } else {
+    pixel == if scene.shades(x, y) { shadow } else { none }
+  }
+}
+
+// With its anchor on the ground point, the sprite shows all of the shadow and nothing else.
+spec fn is_shadow_of(sprite: Sprite, scene: Scene, color: Color?) -> Bool {
+  every x: Int, y: Int {
+    sprite.shows(x, y) == if scene.shades(x, y) { color } else { none }
+  }
+}
+
+// Two models with cubes in the same cells have the same shadow, whatever they're made of.
+pub proof fn paint_keeps_shadows(
+  model: Model,
+  repainted: Model,
+  palette: Palette,
+  scale: Scale,
+  facing: Facing,
+) {
+  require model.width == repainted.width, model.depth == repainted.depth
+  require every cell: Vector { (model.cube(cell) is none) == (repainted.cube(cell) is none) }
+  claim if Content.shadows_only.draw(model, palette, scale, facing) returns before
+      and Content.shadows_only.draw(repainted, palette, scale, facing) returns after {
+    every x: Int, y: Int { before.shows(x, y) == after.shows(x, y) }
+  }
+
+  same_cells_same_shadow(Scene { model, scale, facing }, Scene { model: repainted, scale, facing })
+}
+
+// A shadow with its model drawn over it, on one anchor, is exactly the whole view.
+pub proof fn split_adds_up(model: Model, palette: Palette, scale: Scale, facing: Facing) {
+  claim if Content.whole_views.draw(model, palette, scale, facing) returns whole
+      and Content.models_only.draw(model, palette, scale, facing) returns alone
+      and Content.shadows_only.draw(model, palette, scale, facing) returns shadow {
+    every x: Int, y: Int {
+      whole.shows(x, y) == (alone.shows(x, y) else shadow.shows(x, y))
+    }
+  }
+}
+
 // Why a view is whole: turning the model is the same as facing it another way, each pixel in the
 // frame is sampled and painted as the scene says, and the scene has nothing outside the frame.
-part of view
 
 // Where a cell of the model is after it has turned.
 spec fn moved(cell: Vector, model: Model, turns: Int) -> Vector {
@@ -61,19 +114,12 @@ proof fn same_pixel(seen: Scene, wanted: Scene, x: Int, y: Int) {
   }
 }
 
-proof fn turning_is_facing(seen: Scene, wanted: Scene, x: Int, y: Int) {
+proof fn turning_is_facing(seen: Scene, wanted: Scene) {
   require stands_for(seen, wanted)
-  claim seen.touches(x, y) == wanted.touches(x, y) and seen.shades(x, y) == wanted.shades(x, y)
-
-  same_pixel(seen, wanted, x, y)
-}
-
-proof fn portrays_both(sprite: Sprite, seen: Scene, wanted: Scene, palette: Palette) {
-  require stands_for(seen, wanted), portrays(sprite, seen, palette)
-  claim portrays(sprite, wanted, palette)
-
-  prove every x: Int, y: Int { belongs(sprite.shows(x, y), wanted, palette, x, y) } by {
-    turning_is_facing(seen, wanted, x, y)
+  claim every x: Int, y: Int {
+    seen.touches(x, y) == wanted.touches(x, y) and seen.shades(x, y) == wanted.shades(x, y)
+  } by {
+    same_pixel(seen, wanted, x, y)
   }
 }
 
@@ -81,28 +127,27 @@ spec fn is_silhouette_of(sprite: Sprite, scene: Scene) -> Bool {
   every x: Int, y: Int { (sprite.shows(x, y) is not none) == scene.touches(x, y) }
 }
 
-spec fn is_surface(samples: [List<Sample>], x: Int, y: Int) -> Bool {
-  0 <= y < samples.size and 0 <= x < samples[y].size and samples[y][x] is not none
+spec fn surface_in(samples: [List<Surface?>], x: Int, y: Int) -> Surface? {
+  is_inside = 0 <= y < samples.size and 0 <= x < samples[y].size
+  if is_inside { samples[y][x] } else { none }
 }
 
-spec fn borders_surface(samples: [List<Sample>], x: Int, y: Int) -> Bool {
-  is_surface(samples, x, y + 1)
-    or is_surface(samples, x - 1, y)
-    or is_surface(samples, x + 1, y)
-    or is_surface(samples, x, y - 1)
+spec fn borders_surface(samples: [List<Surface?>], x: Int, y: Int) -> Bool {
+  Patch { below, left, right, above, .. } = patch_in(samples, x, y)
+  below is not none or left is not none or right is not none or above is not none
 }
 
-spec fn is_painted(picture: Picture, samples: [List<Sample>], width: Int) -> Bool {
+spec fn is_painted(picture: Picture, samples: [List<Surface?>], width: Int) -> Bool {
   picture.width == width and picture.rows.size == samples.size and every y in 0..samples.size {
     every x in 0..width {
       x < samples[y].size
         and (picture.rows[y][x] is not none)
-          == (is_surface(samples, x, y) or borders_surface(samples, x, y))
+          == (surface_in(samples, x, y) is not none or borders_surface(samples, x, y))
     }
   }
 }
 
-spec fn are_sampled(samples: [List<Sample>], scene: Scene, frame: Frame) -> Bool {
+spec fn are_sampled(samples: [List<Surface?>], scene: Scene, frame: Frame) -> Bool {
   samples.size == frame.height and every y, row in samples {
     row.size == frame.width and every x, found in row {
       (found is not none) == scene.covers(frame.left + x, frame.top + y)
@@ -139,12 +184,7 @@ spec fn ink(patch: Patch, depth_jump: DepthJump, ramps: Map<Material, Ramp>) -> 
   ramp[max(ramp.size - 1 - own.steps_down, 0)]
 }
 
-spec fn surface_in(samples: [List<Sample>], x: Int, y: Int) -> Surface? {
-  is_inside = 0 <= y < samples.size and 0 <= x < samples[y].size
-  if is_inside { samples[y][x] } else { none }
-}
-
-spec fn patch_in(samples: [List<Sample>], x: Int, y: Int) -> Patch {
+spec fn patch_in(samples: [List<Surface?>], x: Int, y: Int) -> Patch {
   Patch {
     own: surface_in(samples, x, y),
     below: surface_in(samples, x, y + 1),
