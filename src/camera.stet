@@ -124,7 +124,7 @@ pub fn Camera.pixel_of(self, point: Vector) -> (Int, Int) {
 pub fn Camera.ground_at(self, x: Int, y: Int) -> Vector {
   // From there to the sun are just the cubes whose shadows belong at this pixel.
   claim every model: Model, cell: Vector {
-    if @is_aimed_at(model) and model.encloses(cell) {
+    if @is_aimed_at(model) and model.has_cell(cell) {
       @sunward(result).passes(cell) == @scene(model).block(cell).shades(x, y)
     }
   } by {
@@ -148,7 +148,7 @@ pub fn Camera.sunward(self, point: Vector) -> Ray {
 pub fn Camera.ray(self, x: Int, y: Int) -> Ray {
   // It meets just the cubes that belong at this pixel.
   claim every model: Model, cell: Vector {
-    if @is_aimed_at(model) and model.encloses(cell) {
+    if @is_aimed_at(model) and model.has_cell(cell) {
       result.passes(cell) == @scene(model).block(cell).covers(x, y) and not result.starts_in(cell)
     }
   }
@@ -160,44 +160,44 @@ pub fn Camera.ray(self, x: Int, y: Int) -> Ray {
   ray
 }
 
-// A rectangle of pixels, counted from the anchor.
-pub data Frame { left: Int, top: Int, width: Size, height: Size }
+// The rectangle of pixels that a model or its shadow is drawn on, counted from the anchor.
+pub data Canvas { left: Int, top: Int, width: Size, height: Size }
 
-pub spec fn Frame.holds(self, x: Int, y: Int) -> Bool {
+pub spec fn Canvas.holds(self, x: Int, y: Int) -> Bool {
   @left <= x < @left + @width and @top <= y < @top + @height
 }
 
-// The frame holds this pixel and those around it.
-pub spec fn Frame.surrounds(self, x: Int, y: Int) -> Bool {
+// The canvas holds this pixel and those around it.
+pub spec fn Canvas.surrounds(self, x: Int, y: Int) -> Bool {
   @left < x < @left + @width - 1 and @top < y < @top + @height - 1
 }
 
 // The pixels that the model's extent covers, and one more all around for the outline.
-pub fn Camera.frame(self, model: Model) -> Frame {
+pub fn Camera.canvas(self, model: Model) -> Canvas {
   proved require @is_aimed_at(model)
   claim every pixel: Pixel {
     if @scene(model).covers(pixel.x, pixel.y) { result.surrounds(pixel.x, pixel.y) }
   }
 
   Extent { low, high } = model.extent
-  floor = @base_moved_by(model.extent, Vector { x: 0, y: 0, z: low.z * @units })
-  lid = @base_moved_by(model.extent, Vector { x: 0, y: 0, z: high.z * @units })
+  floor = @footprint_moved_by(model.extent, Vector { x: 0, y: 0, z: low.z * @units })
+  lid = @footprint_moved_by(model.extent, Vector { x: 0, y: 0, z: high.z * @units })
   proof surrounds_cubes(self, model, floor, lid)
-  floor.joined(lid).frame(margin: 1)
+  floor.joined(lid).canvas(margin: 1)
 }
 
 // The pixels that the extent's shadow covers on the ground.
-pub fn Camera.shadow_frame(self, model: Model) -> Frame {
+pub fn Camera.shadow_canvas(self, model: Model) -> Canvas {
   proved require @is_aimed_at(model)
   claim every pixel: Pixel {
     if @scene(model).shades(pixel.x, pixel.y) { result.holds(pixel.x, pixel.y) }
   }
 
   Extent { low, high } = model.extent
-  floor = @base_moved_by(model.extent, @shadow_offset(low.z))
-  lid = @base_moved_by(model.extent, @shadow_offset(high.z))
+  floor = @footprint_moved_by(model.extent, @shadow_offset(low.z))
+  lid = @footprint_moved_by(model.extent, @shadow_offset(high.z))
   proof surrounds_shadow(self, model, floor, lid)
-  floor.joined(lid).frame(margin: 0)
+  floor.joined(lid).canvas(margin: 0)
 }
 
 // How far a shadow falls from the ground under a point that's so many layers up.
@@ -217,15 +217,15 @@ fn Bounds.joined(self, other: Bounds) -> Bounds {
   }
 }
 
-fn Bounds.frame(self, margin: Size) -> Frame {
+fn Bounds.canvas(self, margin: Size) -> Canvas {
   (left, top) = (@left - margin, @top - margin)
-  Frame { left, top, width: @right + margin + 1 - left, height: @bottom + margin + 1 - top }
+  Canvas { left, top, width: @right + margin + 1 - left, height: @bottom + margin + 1 - top }
 }
 
-// The base is the ground under the extent. From either angle, its back left corner is leftmost and
-// its front right one is rightmost. The back right one is highest, and the front left one is
+// The footprint is the ground under the extent. From either angle, its back left corner is leftmost
+// and its front right one is rightmost. The back right one is highest, and the front left one is
 // lowest.
-fn Camera.base_moved_by(self, extent: Extent, offset: Vector) -> Bounds {
+fn Camera.footprint_moved_by(self, extent: Extent, offset: Vector) -> Bounds {
   claim every layers: Int {
     if offset.z == layers * @units {
       @is_bounded(@moved_sides(extent, offset.x, offset.y), layers, result)

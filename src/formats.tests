@@ -17,7 +17,7 @@ test "a busy sheet's SVG has no path over libxml2's limit of ten million bytes" 
   expect longest < 10_000_000
 }
 
-// Paints one of an SVG's paths, whose rectangles look like M4 7h2v1h-2z.
+// Fills one of an SVG's paths, whose rectangles look like M4 7h2v1h-2z.
 fn Picture.fill(edit self, path: Str) {
   [_, fill, _, outline, _] = path.split('\'').list() else panic("not a path")
   color = Color(fill[1..].parse_digits(16) else panic("not a color"))

@@ -88,9 +88,9 @@ test "each pixel is lit or shadowed as its face is around it, even on the face's
   cubes = Set.of(places.map(((x, y, z)) => Vector { x, y, z })).keys()
   model = Model(size.0, size.1, 3, cell => if cubes.has(cell) { 'a' } else { none })
   camera = Camera(model, scale, angle)
-  frame = camera.frame(model)
-  for y in frame.top..frame.top + frame.height {
-    for x in frame.left..frame.left + frame.width {
+  canvas = camera.canvas(model)
+  for y in canvas.top..canvas.top + canvas.height {
+    for x in canvas.left..canvas.left + canvas.width {
       hit = rays.trace(model, camera.ray(x, y)) else continue
       (face_steps, _, across, along) = faces_seen(angle).first_where(face => face.1 == hit.normal)
         else panic("a face that isn't seen")

@@ -1,4 +1,4 @@
-// A model is a box of cells, each of which is a cube of some material or is air.
+// A model is a grid of cells, each of which is a cube of some material or is air.
 import ./palette { Material }
 
 // x runs from left to right, y from the front to the back, and z up from the ground.
@@ -25,7 +25,7 @@ pub fn Vector.over(self, divisor: Int) -> Vector {
 
 pub data Cube { cell: Vector, material: Material }
 
-// A box of cells, from `low` up to but not including `high`.
+// The part of a grid that may have cubes, from `low` up to but not including `high`.
 pub data Extent { low: Vector, high: Vector }
   where 0 <= low.x <= high.x, 0 <= low.y <= high.y, 0 <= low.z <= high.z
 
@@ -47,7 +47,7 @@ pub fn Extent.moved_by(self, shift: Vector) -> Extent {
   Extent { low: @low.plus(shift), high: @high.plus(shift) }
 }
 
-// The smallest box that holds this one's cells and one more.
+// The smallest extent that holds this one's cells and one more.
 pub fn Extent.including(self, cell: Vector) -> Extent {
   next = cell.plus(Vector { x: 1, y: 1, z: 1 })
   if @low == @high { return Extent { low: cell, high: next } }
@@ -58,7 +58,7 @@ pub fn Extent.including(self, cell: Vector) -> Extent {
 }
 
 // Where a cell comes in a list of them all, by layer and then by row.
-fn Extent.place_of(self, cell: Vector) -> Int {
+fn Extent.slot_of(self, cell: Vector) -> Int {
   require @holds(cell)
 
   (x, y, z) = (cell.x - @low.x, cell.y - @low.y, cell.z - @low.z)
@@ -85,7 +85,7 @@ pub fn Model.new(
 ) -> Model {
   claim result.width == width and result.depth == depth and result.height == height
   claim every cell: Vector {
-    if result.encloses(cell) { result.cube(cell) == cube_at(cell) }
+    if result.has_cell(cell) { result.cube(cell) == cube_at(cell) }
   }
 
   var extent = no_cells
@@ -146,7 +146,7 @@ pub fn Model.within(
   size = extent.size()
   cubes = list_cells(size.x, size.y, size.z, offset => cube_at(extent.low.plus(offset)))
   prove every cell: Vector {
-    if extent.holds(cell) { cubes[extent.place_of(cell)] == cube_at(cell) }
+    if extent.holds(cell) { cubes[extent.slot_of(cell)] == cube_at(cell) }
   } by {
     spec offset = Vector {
       x: cell.x - extent.low.x,
@@ -155,7 +155,7 @@ pub fn Model.within(
     }
 
     prove extent.low.plus(offset) == cell
-    prove extent.place_of(cell) == (offset.z * size.y + offset.y) * size.x + offset.x
+    prove extent.slot_of(cell) == (offset.z * size.y + offset.y) * size.x + offset.x
     prove cubes[(offset.z * size.y + offset.y) * size.x + offset.x]
       == cube_at(extent.low.plus(offset))
   }
@@ -200,7 +200,7 @@ fn list_cells(
   cubes
 }
 
-// The cell whose cube is at this place in the list.
+// The cell whose cube is at this slot in the list.
 spec fn cell_of(at: Size, width: Size, depth: Size) -> Vector {
   opaque
   if width == 0 or depth == 0 { return Vector { x: 0, y: 0, z: 0 } }
@@ -215,25 +215,25 @@ proof fn finds_cell(cell: Vector, width: Size, depth: Size, height: Size) {
   claim if at <= 1 << 56 { cell_of(at, width, depth) == cell }
 }
 
-proof fn has_own_place(model: Model, a: Vector, b: Vector) {
+proof fn has_own_slot(model: Model, a: Vector, b: Vector) {
   require model.extent.holds(a), model.extent.holds(b), a != b
-  claim model.extent.place_of(a) != model.extent.place_of(b)
+  claim model.extent.slot_of(a) != model.extent.slot_of(b)
 
   size = model.extent.size()
   finds_cell(a.minus(model.extent.low), size.x, size.y, size.z)
   finds_cell(b.minus(model.extent.low), size.x, size.y, size.z)
 }
 
-pub spec fn Model.encloses(self, cell: Vector) -> Bool {
+pub spec fn Model.has_cell(self, cell: Vector) -> Bool {
   0 <= cell.x < @width and 0 <= cell.y < @depth and 0 <= cell.z < @height
 }
 
-// Everything outside the box is air.
+// Everything outside the extent is air.
 pub fn Model.cube(self, cell: Vector) -> Material? {
   claim never panics
-  claim if result is not none { @encloses(cell) and @extent.holds(cell) }
+  claim if result is not none { @has_cell(cell) and @extent.holds(cell) }
 
-  if @extent.holds(cell) { @cubes[@extent.place_of(cell)] } else { none }
+  if @extent.holds(cell) { @cubes[@extent.slot_of(cell)] } else { none }
 }
 
 pub fn Model.set(edit self, cell: Vector, material: Material) {
@@ -244,12 +244,12 @@ pub fn Model.set(edit self, cell: Vector, material: Material) {
   }
 
   prove every other: Vector {
-    if @extent.holds(other) and other != cell { @extent.place_of(other) != @extent.place_of(cell) }
+    if @extent.holds(other) and other != cell { @extent.slot_of(other) != @extent.slot_of(cell) }
   } by {
-    has_own_place(self, cell, other)
+    has_own_slot(self, cell, other)
   }
 
-  @cubes[@extent.place_of(cell)] = material
+  @cubes[@extent.slot_of(cell)] = material
 }
 
 // Each cell that isn't air, with its material.
@@ -265,7 +265,7 @@ pub fn Model.cube_list(self) -> List<Cube> {
   var found = List<Cube>()
   for at, cube in @cubes {
     invariant every cell: Vector {
-      if @cube(cell) is not none and @extent.place_of(cell) < at {
+      if @cube(cell) is not none and @extent.slot_of(cell) < at {
         any listed in found { listed.cell == cell }
       }
     }
@@ -273,11 +273,11 @@ pub fn Model.cube_list(self) -> List<Cube> {
     if cube is some(material) {
       offset = Vector { x: at % size.x, y: at / size.x % size.y, z: at / size.x / size.y }
       cell = @extent.low.plus(offset)
-      prove @extent.holds(cell) and @extent.place_of(cell) == at
+      prove @extent.holds(cell) and @extent.slot_of(cell) == at
       prove every other: Vector {
-        if @extent.holds(other) and other != cell { @extent.place_of(other) != at }
+        if @extent.holds(other) and other != cell { @extent.slot_of(other) != at }
       } by {
-        has_own_place(self, cell, other)
+        has_own_slot(self, cell, other)
       }
 
       found.push(Cube { cell, material })
@@ -309,7 +309,7 @@ pub spec fn Model.is_turn_of(self, before: Model) -> Bool {
     and @depth == before.width
     and @height == before.height
     and every cell: Vector {
-      if before.encloses(cell) {
+      if before.has_cell(cell) {
         @cube(Vector { x: before.depth - 1 - cell.y, y: cell.x, z: cell.z }) == before.cube(cell)
       }
     }

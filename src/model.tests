@@ -25,7 +25,7 @@ test "four turns change nothing" (width: Side, depth: Side) {
 
 type Place = Int where 0 <= it <= 3
 
-test "a model stores only the smallest box around its cubes, however it's turned" (
+test "a model stores only the smallest extent around its cubes, however it's turned" (
   places: List<(Place, Place, Place)>,
 ) {
   if places.is_empty() { return }

@@ -1,5 +1,5 @@
 // Which pixels a view ought to cover. This is only for claims. It projects each cube forward from
-// the ground point, and shares no rays, frame or turning with the code that draws.
+// the ground point, and shares no rays, canvas or turning with the code that draws.
 //
 // A pixel (x, y) is counted right and down from the anchor.
 import ./camera { Scale, rise, slant }
@@ -66,8 +66,8 @@ pub spec fn Block.covers(self, x: Int, y: Int) -> Bool {
   }
 }
 
-// A cube's shadow is its base, drawn out to the right and away. Each cube of height draws it out by
-// 5/9 of an edge, or by 7/9 in a diagonal view.
+// A cube's shadow is its footprint, drawn out to the right and away. Each cube of height draws it
+// out by 5/9 of an edge, or by 7/9 in a diagonal view.
 pub spec fn Block.shades(self, x: Int, y: Int) -> Bool {
   fall = @edge * if @is_diagonal { 7 } else { 5 }
   across = 9 * (16 * x + 8 - @right) - @level * fall

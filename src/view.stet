@@ -2,7 +2,7 @@
 // the model and its ground shadow are drawn apart, and a whole view is the one over the other.
 part proofs/view
 
-import ./camera { Angle, Camera, DepthJump, Frame, Scale }
+import ./camera { Angle, Camera, DepthJump, Canvas, Scale }
 import ./lighting
 import ./model { Model, Vector }
 import ./palette { Material, Palette, Ramp }
@@ -84,20 +84,20 @@ fn draw_model(model: Model, camera: Camera, palette: Palette) -> Sprite {
   claim is_silhouette_of(result, camera.scene(model))
   claim is_inked(result, model, camera, palette.ramps)
 
-  frame = camera.frame(model)
-  samples = List.filled_by(frame.height, y => {
-    List.filled_by(frame.width, x => sample(model, camera, frame.left + x, frame.top + y))
+  canvas = camera.canvas(model)
+  samples = List.filled_by(canvas.height, y => {
+    List.filled_by(canvas.width, x => sample(model, camera, canvas.left + x, canvas.top + y))
   })
 
-  picture = paint(samples, frame.width, camera.depth_jump(), palette)
-  sprite = Sprite { picture, anchor_x: -frame.left, anchor_y: -frame.top }
-  prove are_sampled(samples, camera.scene(model), frame)
+  picture = color_in(samples, canvas.width, camera.depth_jump(), palette)
+  sprite = Sprite { picture, anchor_x: -canvas.left, anchor_y: -canvas.top }
+  prove are_sampled(samples, camera.scene(model), canvas)
   prove every x: Int, y: Int {
     (sprite.shows(x, y) is not none) == camera.scene(model).touches(x, y)
   }
 
   prove every x: Int, y: Int {
-    patch_in(samples, x - frame.left, y - frame.top) == patch_at(model, camera, x, y)
+    patch_in(samples, x - canvas.left, y - canvas.top) == patch_at(model, camera, x, y)
   }
 
   sprite
@@ -118,14 +118,14 @@ fn sample(model: Model, camera: Camera, x: Int, y: Int) -> Surface? {
   }
 }
 
-fn paint(
+fn color_in(
   samples: [List<Surface?>],
   width: Size,
   depth_jump: DepthJump,
   palette: Palette,
 ) -> Picture {
   claim palette.covers(result)
-  claim is_painted(result, samples, width)
+  claim is_colored(result, samples, width)
   claim every y in 0..samples.size {
     every x in 0..width {
       if surface_in(samples, x, y) is not none or borders_surface(samples, x, y) {
@@ -179,15 +179,15 @@ fn draw_shadow(model: Model, camera: Camera, color: Color?) -> Sprite {
   claim is_shadow_of(result, camera.scene(model), color)
   claim Palette { ground_shadow: color }.covers(result.picture)
 
-  frame = camera.shadow_frame(model)
-  rows = List.filled_by(frame.height, y => {
-    List.filled_by(frame.width, x => {
-      if is_ground_shadowed(model, camera, frame.left + x, frame.top + y) { color } else { none }
+  canvas = camera.shadow_canvas(model)
+  rows = List.filled_by(canvas.height, y => {
+    List.filled_by(canvas.width, x => {
+      if is_ground_shadowed(model, camera, canvas.left + x, canvas.top + y) { color } else { none }
     })
   })
 
-  picture = Picture { width: frame.width, rows }
-  Sprite { picture, anchor_x: -frame.left, anchor_y: -frame.top }
+  picture = Picture { width: canvas.width, rows }
+  Sprite { picture, anchor_x: -canvas.left, anchor_y: -canvas.top }
 }
 
 fn is_ground_shadowed(model: Model, camera: Camera, x: Int, y: Int) -> Bool {

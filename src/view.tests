@@ -363,10 +363,10 @@ test "the air around a model adds no pixels to draw" (
   expect_little_trimmed(draw_model(model, Camera(model, scale, facing.angle), palette))
 
   // A shadow may be too thin to keep any pixel, so this compares it with the bare block's.
-  frames = [turn(block, facing), model].map(
-    cubes => Camera(cubes, scale, facing.angle).shadow_frame(cubes)
+  canvases = [turn(block, facing), model].map(
+    cubes => Camera(cubes, scale, facing.angle).shadow_canvas(cubes)
   )
-  expect frames[1].width <= frames[0].width + 1 and frames[1].height <= frames[0].height + 1
+  expect canvases[1].width <= canvases[0].width + 1 and canvases[1].height <= canvases[0].height + 1
 }
 
 // The color of each visible pixel, counted from the anchor, after drawing these in turn.

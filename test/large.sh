@@ -10,7 +10,7 @@ printf 'model mast\nlayer x1000\na\n' > mast
 # A thousand sides of two pixels, a top of one, and the outline.
 grep -q '"height": 2003' mast.out/sheet.json
 "$PROGRAM" shades mast --out mast.out --scale 2 --split-shadows
-# The shadow is the base's two pixels, drawn out by 5/9 of an edge for each cube.
+# The shadow is the footprint's two pixels, drawn out by 5/9 of an edge for each cube.
 grep -q '"width": 1113' mast.out/sheet.json
 
 head -n 1 shades > no_shadow

@@ -24,7 +24,7 @@ def random_model(rng):
 
 
 def corners_model(width, depth, height):
-    """Returns a box that's air but for its corners, which reach as far as any model's can."""
+    """Returns a grid that's air but for its corners, which reach as far as any model's can."""
     def row(is_end):
         return "".join("a" if is_end and x in (0, width - 1) else "." for x in range(width))
 
@@ -180,7 +180,7 @@ for scale, shadow in itertools.product([1, 2, 4, 5, 6], [None, SHADOW]):
 for scale in range(1, 33):
     check({"hook": [["a.", "ab"], ["..", ".b"]]}, scale, SHADOW)
 
-# A shadow reaches far past a tall model, and a frame that's a little short shows only on a long one.
+# A shadow reaches far past a tall model, and a canvas that's a little short shows only on a long one.
 for scale in [1, 2, 3, 5]:
     sizes = [(1, 1, 70), (2, 3, 41), (61, 2, 1), (3, 60, 2), (20, 21, 22)]
-    check({f"box{n}": corners_model(*size) for n, size in enumerate(sizes)}, scale, SHADOW)
+    check({f"grid{n}": corners_model(*size) for n, size in enumerate(sizes)}, scale, SHADOW)

@@ -1,13 +1,13 @@
 // Why the camera agrees with projection.stet.
 part of camera
 
-// A frame is large enough, because every cube is between the extent's floor and its lid, and so is
+// A canvas is large enough, because every cube is between the extent's floor and its lid, and so is
 // every cube's shadow between theirs.
 
-// How far the sides of a base are to the right of the anchor, or away from it.
+// How far the sides of a footprint are to the right of the anchor, or away from it.
 spec data Sides { left: Int, right: Int, near: Int, far: Int }
 
-// From a diagonal, the outermost parts of a base are its corners.
+// From a diagonal, the outermost parts of a footprint are its corners.
 spec fn Camera.sides(self, left: Int, right: Int, near: Int, far: Int) -> Sides {
   match @angle {
     :straight => Sides { left, right, near, far }
@@ -27,7 +27,8 @@ spec fn Reach.has(self, x: Int, y: Int) -> Bool {
   @left <= 9 * (16 * x + 8) <= @right and @top <= 18 * (16 * y + 8) <= @bottom
 }
 
-// The extent's base, drawn out from one height to another. Each layer goes this far right and up.
+// The extent's footprint, drawn out from one height to another. Each layer goes this far right and
+// up.
 spec fn Camera.reach(self, model: Model, across: Int, up: Int, floor: Int, lid: Int) -> Reach {
   Extent { low, high } = model.extent
   (width, depth, edge) = (model.width, model.depth, 9 * @edge())
@@ -96,7 +97,7 @@ proof fn surrounds_cubes(camera: Camera, model: Model, floor: Bounds, lid: Bound
   }
 }
 
-// The sides of the base's shadow from so many layers up, rounded down to a unit.
+// The sides of the footprint's shadow from so many layers up, rounded down to a unit.
 spec fn Camera.shadow_sides(self, extent: Extent, layers: Int) -> Sides {
   height = layers * @units
   @moved_sides(extent, (-@sun.x * height).floor_div(9), (-@sun.y * height).floor_div(9))
@@ -119,12 +120,12 @@ proof fn shadow_is_spanned(camera: Camera, model: Model, layers: Int, bounds: Bo
 
   claim reach.is_spanned_by(bounds, bounds)
 
-  // The base and its fall are exact in both measures, so only the rounding differs.
+  // The footprint and its fall are exact in both measures, so only the rounding differs.
   (ratio, exact) = (camera.units_per_pixel() / 16, camera.moved_sides(model.extent, 0, 0))
-  base = camera.reach(model, 0, 0, 0, 0)
+  footprint = camera.reach(model, 0, 0, 0, 0)
   prove camera.units == 2 * ratio * camera.edge()
-  prove ratio * base.left == 9 * exact.left and ratio * base.right == 9 * exact.right
-  prove -ratio * base.top == 9 * exact.far and -ratio * base.bottom == 9 * exact.near
+  prove ratio * footprint.left == 9 * exact.left and ratio * footprint.right == 9 * exact.right
+  prove -ratio * footprint.top == 9 * exact.far and -ratio * footprint.bottom == 9 * exact.near
   prove ratio * camera.fall() * layers == -camera.sun.x * layers * camera.units
   prove camera.rounds(reach, sides)
 }
@@ -172,7 +173,7 @@ proof fn scale_cancels(camera: Camera, point: Vector, layers: Int, column: Int, 
   claim camera.falls_in(point.x, point.y, layers, column, row) by { cases camera.scale }
 }
 
-// The sides of the extent's base, in units, once it has moved by x and y.
+// The sides of the extent's footprint, in units, once it has moved by x and y.
 spec fn Camera.moved_sides(self, extent: Extent, x: Int, y: Int) -> Sides {
   (left, right) = (extent.low.x * @units + x - @pivot.x, extent.high.x * @units + x - @pivot.x)
   (near, far) = (extent.low.y * @units + y - @pivot.y, extent.high.y * @units + y - @pivot.y)
@@ -183,7 +184,7 @@ spec fn Camera.units_per_pixel(self) -> Int {
   if @angle == :straight { 256 } else { 1024 }
 }
 
-// What base_moved_by works out, with the scale canceled.
+// What footprint_moved_by works out, with the scale canceled.
 spec fn Camera.is_bounded(self, sides: Sides, layers: Int, bounds: Bounds) -> Bool {
   opaque
   pixel = @units_per_pixel()
@@ -204,7 +205,7 @@ spec fn Camera.sees_ground(self, x: Int, y: Int, point: Vector) -> Bool {
 }
 
 proof fn finds_shadow(camera: Camera, model: Model, cell: Vector, x: Int, y: Int, point: Vector) {
-  require camera.is_aimed_at(model), model.encloses(cell), camera.sees_ground(x, y, point)
+  require camera.is_aimed_at(model), model.has_cell(cell), camera.sees_ground(x, y, point)
   claim camera.sunward(point).passes(cell) == camera.scene(model).block(cell).shades(x, y)
 
   rays.from_ground(camera.sunward(point), cell)
@@ -238,7 +239,7 @@ proof fn finds_cubes(camera: Camera, x: Int, y: Int, ground: Vector, steps_back:
   require camera.sees_ground(x, y, ground), camera.aims(ray, ground, steps_back)
   require ray.origin.z > camera.corner.z
   claim every model: Model, cell: Vector {
-    if camera.is_aimed_at(model) and model.encloses(cell) {
+    if camera.is_aimed_at(model) and model.has_cell(cell) {
       ray.passes(cell) == camera.scene(model).block(cell).covers(x, y) and not ray.starts_in(cell)
     }
   } by {

@@ -53,11 +53,11 @@ pub proof fn split_adds_up(model: Model, palette: Palette, scale: Scale, facing:
 }
 
 // Why a view is whole: turning the model is the same as facing it another way, each pixel in the
-// frame is sampled and painted as the scene says, and the scene has nothing outside the frame.
+// canvas is sampled and colored as the scene says, and the scene has nothing outside the canvas.
 
 // Where a cell of the model is after it has turned.
 spec fn moved(cell: Vector, model: Model, turns: Int) -> Vector {
-  if not model.encloses(cell) { return cell }
+  if not model.has_cell(cell) { return cell }
   (x, y) = (model.width - 1 - cell.x, model.depth - 1 - cell.y)
   match turns {
     0 => cell
@@ -72,7 +72,7 @@ spec fn is_turned(turned: Model, model: Model, turns: Int) -> Bool {
       == (if turns % 2 == 0 { (model.width, model.depth) } else { (model.depth, model.width) })
     and turned.height == model.height
     and every cell: Vector {
-      if model.encloses(cell) { turned.cube(moved(cell, model, turns)) == model.cube(cell) }
+      if model.has_cell(cell) { turned.cube(moved(cell, model, turns)) == model.cube(cell) }
     }
 }
 
@@ -85,7 +85,7 @@ spec fn stands_for(seen: Scene, wanted: Scene) -> Bool {
 }
 
 proof fn same_block(seen: Scene, wanted: Scene, cell: Vector) {
-  require stands_for(seen, wanted), wanted.model.encloses(cell)
+  require stands_for(seen, wanted), wanted.model.has_cell(cell)
   claim seen.block(moved(cell, wanted.model, wanted.facing.quarter_turns)) == wanted.block(cell)
 }
 
@@ -137,7 +137,7 @@ spec fn borders_surface(samples: [List<Surface?>], x: Int, y: Int) -> Bool {
   below is not none or left is not none or right is not none or above is not none
 }
 
-spec fn is_painted(picture: Picture, samples: [List<Surface?>], width: Int) -> Bool {
+spec fn is_colored(picture: Picture, samples: [List<Surface?>], width: Int) -> Bool {
   picture.width == width and picture.rows.size == samples.size and every y in 0..samples.size {
     every x in 0..width {
       x < samples[y].size
@@ -147,16 +147,16 @@ spec fn is_painted(picture: Picture, samples: [List<Surface?>], width: Int) -> B
   }
 }
 
-spec fn are_sampled(samples: [List<Surface?>], scene: Scene, frame: Frame) -> Bool {
-  samples.size == frame.height and every y, row in samples {
-    row.size == frame.width and every x, found in row {
-      (found is not none) == scene.covers(frame.left + x, frame.top + y)
+spec fn are_sampled(samples: [List<Surface?>], scene: Scene, canvas: Canvas) -> Bool {
+  samples.size == canvas.height and every y, row in samples {
+    row.size == canvas.width and every x, found in row {
+      (found is not none) == scene.covers(canvas.left + x, canvas.top + y)
     }
   }
 }
 
 // Why a model looks the same with and without its shadow: each of its pixels gets its ink from five
-// rays, whatever the frame around them is.
+// rays, whatever the canvas around them is.
 
 // What the rays found at a pixel and at its four neighbors.
 spec data Patch { own: Surface?, below: Surface?, left: Surface?, right: Surface?, above: Surface? }
