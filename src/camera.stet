@@ -2,9 +2,11 @@
 // suit the pixel grid, so that diagonal edges step two across for one up, as drawn ones do.
 part proofs/camera
 
-import ./model { Extent, Model, Vector }
+import ./extent { Extent }
+import ./model { Model }
 import ./projection { Pixel, Scene }
 import ./rays { Ray }
+import ./vector { Vector }
 
 // How many pixels wide a cube is, seen from the front.
 pub type Scale = Int where 1 <= it <= 32

@@ -1,5 +1,5 @@
 import random
-import ./model { Vector }
+import ./vector { Vector }
 
 fn catalog_of(text: Str) -> Catalog {
   var catalog = Catalog {}

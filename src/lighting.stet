@@ -1,8 +1,9 @@
 // How dark a point on a model is, in steps down its material's ramp. The sun is high on the
 // viewer's left, and stays there as a model turns.
 import ./camera { Camera }
-import ./model { Model, Vector }
+import ./model { Model }
 import ./rays { Hit }
+import ./vector { Vector }
 
 // The camera sees tops, faces to the front or the left, and in a diagonal view faces to the right.
 table Face | steps_down: Size {

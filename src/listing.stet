@@ -1,5 +1,6 @@
 // Writes a model as the artist would type it, for --show.
-import ./model { Model, Vector }
+import ./model { Model }
+import ./vector { Vector }
 
 // Alone on a line, these are read as words and not as cubes.
 const keywords: [Str] = ["layer", "model", "material", "shadow"]

@@ -1,69 +1,9 @@
 // A model is a grid of cells, each of which is a cube of some material or is air.
+import ./extent { Extent, no_cells }
 import ./palette { Material }
-
-// x runs from left to right, y from the front to the back, and z up from the ground.
-pub data Vector { x: Int, y: Int, z: Int }
-
-pub fn Vector.plus(self, other: Vector) -> Vector {
-  Vector { x: @x + other.x, y: @y + other.y, z: @z + other.z }
-}
-
-pub fn Vector.times(self, factor: Int) -> Vector {
-  Vector { x: @x * factor, y: @y * factor, z: @z * factor }
-}
-
-pub fn Vector.minus(self, other: Vector) -> Vector {
-  Vector { x: @x - other.x, y: @y - other.y, z: @z - other.z }
-}
-
-pub fn Vector.dot(self, other: Vector) -> Int { @x * other.x + @y * other.y + @z * other.z }
-
-// Rounds down, so a point over the size of a cube is the cell that it's in.
-pub fn Vector.over(self, divisor: Int) -> Vector {
-  Vector { x: @x.floor_div(divisor), y: @y.floor_div(divisor), z: @z.floor_div(divisor) }
-}
+import ./vector { Vector }
 
 pub data Cube { cell: Vector, material: Material }
-
-// The part of a grid that may have cubes, from `low` up to but not including `high`.
-pub data Extent { low: Vector, high: Vector }
-  where 0 <= low.x <= high.x, 0 <= low.y <= high.y, 0 <= low.z <= high.z
-
-const no_cells = Extent { low: Vector { x: 0, y: 0, z: 0 }, high: Vector { x: 0, y: 0, z: 0 } }
-
-pub fn Extent.holds(self, cell: Vector) -> Bool {
-  @low.x <= cell.x < @high.x and @low.y <= cell.y < @high.y and @low.z <= cell.z < @high.z
-}
-
-pub spec fn Extent.encloses(self, other: Extent) -> Bool {
-  every cell: Vector {
-    if other.holds(cell) { @holds(cell) }
-  }
-}
-
-fn Extent.size(self) -> Vector { @high.minus(@low) }
-
-pub fn Extent.moved_by(self, shift: Vector) -> Extent {
-  Extent { low: @low.plus(shift), high: @high.plus(shift) }
-}
-
-// The smallest extent that holds this one's cells and one more.
-pub fn Extent.including(self, cell: Vector) -> Extent {
-  next = cell.plus(Vector { x: 1, y: 1, z: 1 })
-  if @low == @high { return Extent { low: cell, high: next } }
-  Extent {
-    low: Vector { x: min(@low.x, cell.x), y: min(@low.y, cell.y), z: min(@low.z, cell.z) },
-    high: Vector { x: max(@high.x, next.x), y: max(@high.y, next.y), z: max(@high.z, next.z) },
-  }
-}
-
-// Where a cell comes in a list of them all, by layer and then by row.
-fn Extent.slot_of(self, cell: Vector) -> Int {
-  require @holds(cell)
-
-  (x, y, z) = (cell.x - @low.x, cell.y - @low.y, cell.z - @low.z)
-  (z * (@high.y - @low.y) + y) * (@high.x - @low.x) + x
-}
 
 // Only the extent is stored and drawn, so the air around it takes no memory or time.
 pub type Model {

@@ -1,6 +1,7 @@
 // A model or a part, which either stands still or has a pose for each of its frames.
-import ./model { Model, Vector }
+import ./model { Model }
 import ./pose { Heading, Paint, Placement, Pose, Spot }
+import ./vector { Vector }
 
 // A put's X, Y or Z. A range runs either way, and includes its ends.
 pub type Offset = fixed(Int) | range(first: Int, last: Int)

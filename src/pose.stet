@@ -2,9 +2,10 @@
 part proofs/pose
 
 import ./camera { Scale }
-import ./model { Cube, Model, Vector }
+import ./model { Cube, Model }
 import ./palette { Material }
 import ./projection { Scene }
+import ./vector { Vector }
 import ./view { Facing }
 
 // How many cubes from the anchor a put may reach, along each axis.

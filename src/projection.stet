@@ -3,7 +3,8 @@
 //
 // A pixel (x, y) is counted right and down from the anchor.
 import ./camera { Scale, rise, slant }
-import ./model { Model, Vector }
+import ./model { Model }
+import ./vector { Vector }
 import ./view { Facing }
 
 // Unlike an Int in an `every`, these have no limit.

@@ -2,8 +2,10 @@
 // roughen an edge or make two views of a symmetric model differ.
 part proofs/rays
 
-import ./model { Extent, Model, Vector }
+import ./extent { Extent }
+import ./model { Model }
 import ./palette { Material }
+import ./vector { Vector }
 
 // Points are measured from the model's front left bottom corner, with `units` to a cube's edge.
 pub data Ray { origin: Vector, direction: Vector, units: Int } where units >= 2, direction.z != 0

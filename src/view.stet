@@ -4,11 +4,12 @@ part proofs/view
 
 import ./camera { Angle, Camera, DepthJump, Canvas, Scale }
 import ./lighting
-import ./model { Model, Vector }
+import ./model { Model }
 import ./palette { Material, Palette, Ramp }
 import ./picture { Color, Picture, Sprite }
 import ./projection { Pixel, Scene }
 import ./rays
+import ./vector { Vector }
 
 // The way that the model's front faces, where south is toward the viewer. Turning the model, and
 // not the camera, makes the views of a symmetric model match exactly.

@@ -1,5 +1,4 @@
 import ./catalog { Catalog }
-import ./model { Vector }
 import ./sketches { sketch_of }
 
 // With this ramp, a pixel's color is how many steps down it is, and an outline is 7. The
