@@ -1,11 +1,45 @@
 // The cells around a model's cubes, and the order in which they're stored.
+part proofs/extent
+
 import ./vector { Vector }
 
 // The part of a grid that may have cubes, from `low` up to but not including `high`.
 pub data Extent { low: Vector, high: Vector }
   where 0 <= low.x <= high.x, 0 <= low.y <= high.y, 0 <= low.z <= high.z
 
-pub const no_cells = Extent { low: Vector { x: 0, y: 0, z: 0 }, high: Vector { x: 0, y: 0, z: 0 } }
+const no_cells = Extent { low: Vector { x: 0, y: 0, z: 0 }, high: Vector { x: 0, y: 0, z: 0 } }
+
+// The smallest extent that holds each cell of a grid that has a cube.
+pub fn Extent.around(
+  width: Size,
+  depth: Size,
+  height: Size,
+  has_cube: fn(Vector) -> Bool,
+) -> Extent {
+  claim every cell: Vector {
+    if 0 <= cell.x < width and 0 <= cell.y < depth and 0 <= cell.z < height and has_cube(cell) {
+      result.holds(cell)
+    }
+  }
+
+  var extent = no_cells
+  for z in 0..height {
+    invariant extent.holds_cubes_before(0, 0, z, width, depth, has_cube)
+
+    for y in 0..depth {
+      invariant extent.holds_cubes_before(0, y, z, width, depth, has_cube)
+
+      for x in 0..width {
+        invariant extent.holds_cubes_before(x, y, z, width, depth, has_cube)
+
+        cell = Vector { x, y, z }
+        if not extent.holds(cell) and has_cube(cell) { extent = extent.including(cell) }
+      }
+    }
+  }
+
+  extent
+}
 
 pub fn Extent.holds(self, cell: Vector) -> Bool {
   @low.x <= cell.x < @high.x and @low.y <= cell.y < @high.y and @low.z <= cell.z < @high.z
@@ -17,7 +51,7 @@ pub spec fn Extent.encloses(self, other: Extent) -> Bool {
   }
 }
 
-pub fn Extent.size(self) -> Vector { @high.minus(@low) }
+fn Extent.size(self) -> Vector { @high.minus(@low) }
 
 pub fn Extent.moved_by(self, shift: Vector) -> Extent {
   Extent { low: @low.plus(shift), high: @high.plus(shift) }
@@ -39,4 +73,48 @@ pub fn Extent.slot_of(self, cell: Vector) -> Int {
 
   (x, y, z) = (cell.x - @low.x, cell.y - @low.y, cell.z - @low.z)
   (z * (@high.y - @low.y) + y) * (@high.x - @low.x) + x
+}
+
+pub fn Extent.cell_in(self, slot: Size) -> Vector {
+  proved require slot < @slot_count()
+  claim @holds(result) and @slot_of(result) == slot
+
+  size = @size()
+  (row, layer) = (slot / size.x, slot / size.x / size.y)
+  prove 0 <= row < size.z * size.y
+  prove 0 <= layer < size.z
+  @low.plus(Vector { x: slot % size.x, y: row % size.y, z: layer })
+}
+
+// Lists a value for each cell, in that cell's slot.
+pub fn Extent.map<T>(self, value_at: fn(Vector) -> T) -> List<T> {
+  claim result.size == @slot_count()
+  claim every cell: Vector {
+    if @holds(cell) {
+      result[@slots_before(cell.x, cell.y, cell.z)] == value_at(cell)
+    }
+  } by {
+    @finds_cell(cell)
+  }
+
+  var values = List<T>()
+  for z in @low.z..@high.z {
+    invariant values.size == @slots_before(@low.x, @low.y, z)
+    invariant every slot, value in values { value == value_at(@cell_of(slot)) }
+
+    for y in @low.y..@high.y {
+      invariant values.size == @slots_before(@low.x, y, z)
+      invariant every slot, value in values { value == value_at(@cell_of(slot)) }
+
+      for x in @low.x..@high.x {
+        invariant values.size == @slots_before(x, y, z)
+        invariant every slot, value in values { value == value_at(@cell_of(slot)) }
+
+        proof @finds_cell(Vector { x, y, z })
+        values.push(value_at(Vector { x, y, z }))
+      }
+    }
+  }
+
+  values
 }
