@@ -99,31 +99,3 @@ pub fn Model.cube_list(self) -> List<Cube> {
 
   found
 }
-
-// Turns the model a quarter turn about its middle, so that its front faces right.
-pub fn Model.turned(self) -> Model {
-  claim result.is_turn_of(self)
-
-  Extent { low, high } = @extent
-  extent = Extent {
-    low: Vector { ..low, x: @depth - high.y, y: low.x },
-    high: Vector { ..high, x: @depth - low.y, y: high.x },
-  }
-
-  Model.within(extent, @depth, @width, @height, cell => @cube(Vector {
-    ..cell,
-    x: cell.y,
-    y: @depth - 1 - cell.x,
-  }))
-}
-
-pub spec fn Model.is_turn_of(self, before: Model) -> Bool {
-  @width == before.depth
-    and @depth == before.width
-    and @height == before.height
-    and every cell: Vector {
-      if before.has_cell(cell) {
-        @cube(Vector { x: before.depth - 1 - cell.y, y: cell.x, z: cell.z }) == before.cube(cell)
-      }
-    }
-}

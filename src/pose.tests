@@ -1,4 +1,5 @@
 import ./palette { Palette }
+import ./turning { turn }
 import ./view { Content, Facing }
 
 fn block(width: Size, depth: Size, material: Material) -> Pose {
@@ -27,7 +28,7 @@ test "a piece and its overhang turn as a view's model does" {
     var host = piece.turned_base(facing)
     host.put(piece, placed(0, 0, 0, facing))
     expect host.grid == wanted
-    wanted = wanted.turned()
+    wanted = turn(wanted, 1)
   }
 }
 

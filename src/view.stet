@@ -9,6 +9,7 @@ import ./palette { Material, Palette, Ramp }
 import ./picture { Color, Picture, Sprite }
 import ./projection { Pixel, Scene }
 import ./rays
+import ./turning { is_turned, moved, turn }
 import ./vector { Vector }
 
 // The way that the model's front faces, where south is toward the viewer. Turning the model, and
@@ -41,8 +42,8 @@ pub fn Content.draw(self, model: Model, palette: Palette, scale: Scale, facing: 
   claim every x: Int, y: Int {
     if self != :shadows_only and scene.touches(x, y) {
       result.shows(x, y) == ink_at(
-        turn(model, facing),
-        Camera(turn(model, facing), scale, facing.angle),
+        turn(model, facing.quarter_turns),
+        Camera(turn(model, facing.quarter_turns), scale, facing.angle),
         palette.ramps,
         x,
         y,
@@ -50,7 +51,7 @@ pub fn Content.draw(self, model: Model, palette: Palette, scale: Scale, facing: 
     }
   }
 
-  turned = turn(model, facing)
+  turned = turn(model, facing.quarter_turns)
   camera = Camera(turned, scale, facing.angle)
   proof turning_is_facing(camera.scene(turned), scene)
 
@@ -63,19 +64,6 @@ pub fn Content.draw(self, model: Model, palette: Palette, scale: Scale, facing: 
     :whole_views | :models_only => draw_model(turned, camera, palette).trimmed()
     :shadows_only => draw_shadow(turned, camera, palette.ground_shadow).trimmed()
   }
-}
-
-fn turn(model: Model, facing: Facing) -> Model {
-  claim is_turned(result, model, facing.quarter_turns)
-
-  var turned = model
-  for turns in 0..facing.quarter_turns {
-    invariant is_turned(turned, model, turns)
-
-    turned = turned.turned()
-  }
-
-  turned
 }
 
 // The model with its outline, and no shadow on the ground, before it's trimmed.

@@ -265,7 +265,8 @@ fn outlines_at(model: Model, scale: Scale, x: Int, y: Int) -> List<Color> {
 
 fn expect_outlined(model: Model, scale: Scale, facing: Facing) {
   palette = Palette { ramps: Map.of_pairs([('a', [7, 0, 0, 0, 0, 0]), ('b', [6, 0, 0, 0, 0, 0])]) }
-  (sprite, turned) = (Content.whole_views.draw(model, palette, scale, facing), turn(model, facing))
+  (sprite, turned) =
+    (Content.whole_views.draw(model, palette, scale, facing), turn(model, facing.quarter_turns))
   for y, row in sprite.picture.rows {
     for x, pixel in row {
       wanted = outlines_at(turned, scale, x - sprite.anchor_x, y - sprite.anchor_y)
@@ -357,12 +358,12 @@ test "the air around a model adds no pixels to draw" (
     block.cube(cell.minus(Vector { x: before.0, y: before.1, z: before.2 }))
   })
 
-  model = turn(padded, facing)
+  model = turn(padded, facing.quarter_turns)
   palette = Palette { ramps: Map.of_pairs([('a', [0])]) }
   expect_little_trimmed(draw_model(model, Camera(model, scale, facing.angle), palette))
 
   // A shadow may be too thin to keep any pixel, so this compares it with the bare block's.
-  canvases = [turn(block, facing), model].map(
+  canvases = [turn(block, facing.quarter_turns), model].map(
     cubes => Camera(cubes, scale, facing.angle).shadow_canvas(cubes)
   )
   expect canvases[1].width <= canvases[0].width + 1 and canvases[1].height <= canvases[0].height + 1

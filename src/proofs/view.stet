@@ -55,27 +55,6 @@ pub proof fn split_adds_up(model: Model, palette: Palette, scale: Scale, facing:
 // Why a view is whole: turning the model is the same as facing it another way, each pixel in the
 // canvas is sampled and colored as the scene says, and the scene has nothing outside the canvas.
 
-// Where a cell of the model is after it has turned.
-spec fn moved(cell: Vector, model: Model, turns: Int) -> Vector {
-  if not model.has_cell(cell) { return cell }
-  (x, y) = (model.width - 1 - cell.x, model.depth - 1 - cell.y)
-  match turns {
-    0 => cell
-    1 => Vector { ..cell, x: y, y: cell.x }
-    2 => Vector { ..cell, x, y }
-    else => Vector { ..cell, x: cell.y, y: x }
-  }
-}
-
-spec fn is_turned(turned: Model, model: Model, turns: Int) -> Bool {
-  (turned.width, turned.depth)
-      == (if turns % 2 == 0 { (model.width, model.depth) } else { (model.depth, model.width) })
-    and turned.height == model.height
-    and every cell: Vector {
-      if model.has_cell(cell) { turned.cube(moved(cell, model, turns)) == model.cube(cell) }
-    }
-}
-
 // The camera's scene is the wanted one with its model turned.
 spec fn stands_for(seen: Scene, wanted: Scene) -> Bool {
   is_turned(seen.model, wanted.model, wanted.facing.quarter_turns)
