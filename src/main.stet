@@ -1,5 +1,7 @@
 // sprites FILE... --out FOLDER [--scale N] [--split-shadows]
 // sprites FILE... --show NAME
+part saving, proofs/saving
+
 import cli
 import file_details
 import io
@@ -35,7 +37,7 @@ data Stop { exit_code: u8, message: Text }
 
 fn bad_models(message: Str) -> Stop { Stop { exit_code: 1, message } }
 fn bad_command(message: Str) -> Stop { Stop { exit_code: 2, message: "sprites: {message}" } }
-fn not_saved(message: Str) -> Stop { Stop { exit_code: 3, message: "sprites: {message}" } }
+fn failed_output(message: Str) -> Stop { Stop { exit_code: 3, message: "sprites: {message}" } }
 
 // It starts with FILE:LINE, which editors can jump to.
 fn describe(file: cli.File, mistake: Mistake) -> Text {
@@ -55,9 +57,6 @@ fn read_catalog(files: [cli.File]) -> Catalog {
 
   catalog
 }
-
-data SheetFiles { svg: Text, ppm: List<u8> }
-data Outputs { views: SheetFiles, shadows: SheetFiles?, index: Text }
 
 fn files_of(sheet: Picture, key: Color) -> SheetFiles {
   SheetFiles { svg: formats.svg(sheet), ppm: formats.ppm(sheet, key) }
@@ -81,102 +80,11 @@ fn make_outputs(catalog: Catalog, scale: Scale, split_shadows: Bool) -> Outputs 
   }
 }
 
-// A Path that ends in `/.` can't be given the slash that locks a folder, so those dots are cut off.
-fn folder_path(out: cli.File) -> Path {
-  if not out.text().ends_with("/.") { return out.path() }
-  names = out.setting().split_settings("/")
-  last = names.find_last_where(name => name != "." and name != "") else 0
-  var folder = names[0]
-  for name in names[1..last + 1] { folder = "{folder}/{name}" }
-  if folder.is_empty() { folder = "{folder}/" }  // The root keeps its slash.
-  "{folder}"
-}
-
-fn svg_in(folder: Path) -> Path { "{folder}/sheet.svg" }
-fn ppm_in(folder: Path) -> Path { "{folder}/sheet.ppm" }
-fn shadow_svg_in(folder: Path) -> Path { "{folder}/sheet-shadows.svg" }
-fn shadow_ppm_in(folder: Path) -> Path { "{folder}/sheet-shadows.ppm" }
-fn index_in(folder: Path) -> Path { "{folder}/sheet.json" }
-
-// The old index goes first and the new one comes last. So wherever this is cut short, an index
-// that's there describes the sheets beside it.
-fn save(folder: Path, outputs: Outputs, inputs: [cli.File]) {
-  claim never uses files except [files.read, io.make_folders, io.lock, io.remove, io.save]
-  claim before io.remove(_, _) { io.lock returned _ }
-
-  // Only the index and old shadow sheets are removed, and the index goes first.
-  claim before io.remove(path, is_durable) {
-    is_durable
-      and io.remove never failed
-      and if io.remove.calls.size == 0 {
-        path == index_in(folder)
-      } else {
-        outputs.shadows is none and (path == shadow_svg_in(folder) or path == shadow_ppm_in(folder))
-      }
-  }
-
-  claim before io.save(_, _, _) {
-    any io.remove(path, is_durable) returned _ { path == index_in(folder) and is_durable }
-  }
-
-  spec file_count = if outputs.shadows is none { 3 } else { 5 }
-  claim io.save.calls.size <= file_count
-  claim before io.save(path, data, is_durable) {
-    io.save never failed and is_durable and match (io.save.calls.size, outputs.shadows) {
-      (0, _) => path == svg_in(folder) and data == outputs.views.svg.bytes
-      (1, _) => path == ppm_in(folder) and data == outputs.views.ppm
-      (2, some(shadows)) => path == shadow_svg_in(folder) and data == shadows.svg.bytes
-      (3, some(shadows)) => path == shadow_ppm_in(folder) and data == shadows.ppm
-      else => path == index_in(folder) and data == outputs.index.bytes
-    }
-  }
-
-  claim if succeeds { io.save.calls.size == file_count and io.save never failed }
-
-  var paths: List<Path> = [svg_in(folder), ppm_in(folder), index_in(folder)]
-  if outputs.shadows is not none { paths += [shadow_svg_in(folder), shadow_ppm_in(folder)] }
-  for output in paths {
-    // A sheet that's saved through a link could land beside some other index.
-    if file_details.metadata(output, follow: false)?.kind == :link {
-      fail not_saved("{output} is a link. Give --out the folder that has the real file")
-    }
-
-    for input in inputs {
-      if io.is_same_file(input.path(), output) {
-        fail bad_command("{input.text()} is an input, and would be overwritten")
-      }
-    }
-  }
-
-  io.make_folders(folder)
-  _lock = io.lock("{folder}/")
-  io.remove(index_in(folder))
-  if outputs.shadows is none {
-    remove_old_sheet(shadow_svg_in(folder), inputs)
-    remove_old_sheet(shadow_ppm_in(folder), inputs)
-  }
-
-  io.save(svg_in(folder), outputs.views.svg)
-  io.save(ppm_in(folder), outputs.views.ppm)
-  if outputs.shadows is some(shadows) {
-    io.save(shadow_svg_in(folder), shadows.svg)
-    io.save(shadow_ppm_in(folder), shadows.ppm)
-  }
-
-  io.save(index_in(folder), outputs.index)
-}
-
-// No save makes a link or a folder, and no sheet can be read as models, so those are left alone.
-fn remove_old_sheet(path: Path, inputs: [cli.File]) {
-  is_file = file_details.metadata(path, follow: false)?.kind == :file
-  if is_file and not inputs.any(input => io.is_same_file(input.path(), path)) { io.remove(path) }
-}
-
 fn show(catalog: Catalog, name: Str) {
   piece = catalog.find(name) else fail bad_command("there's no model or part named {name}")
   for frame, pose in piece.poses {
     title = if piece.has_frames { "{name}.{frame}" } else { "{name}" }
-    io.write_stdout(listing.typed(title, pose.grid)) catch e { fail not_saved("{e}") }
+    io.write_stdout(listing.typed(title, pose.grid)) catch e { fail failed_output("{e}") }
   }
 }
 
@@ -187,7 +95,9 @@ fn run(options: Options) {
   if options.show is some(name) { show(catalog, name) }
   if options.out is some(folder) {
     outputs = make_outputs(catalog, options.scale, options.split_shadows)
-    save(folder_path(folder), outputs, options.files) catch io.Error(e) { fail not_saved("{e}") }
+    save(folder_path(folder), outputs, options.files) catch io.Error(e) {
+      fail failed_output("{e}")
+    }
   }
 }
 
