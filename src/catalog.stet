@@ -52,14 +52,13 @@ type Repeat = Int where 1 <= it <= 1000
 type Row = List<Material?>
 type Layer { line: Int, repeat: Repeat, rows: List<Row> = [] }
 
+fn Layer.has_cubes(self) -> Bool { @rows.any(row => row.any(cell => cell is not none)) }
+
 // A model or part that is still being read.
-type Draft {
-  line: Int,
-  name: Text,
-  is_part: Bool,
-  layers: List<Layer> = [],
-  built: Piece? = none,  // From the first put on, this has the layers and the puts so far.
-}
+type Draft { line: Int, name: Text, is_part: Bool, body: Body = :typed([]) }
+
+// The first put turns the layers into a piece, to which it and any later puts add their cubes.
+type Body = typed(List<Layer>) | built(Piece)
 
 // Adds one file. It may use the materials of earlier files, but can't continue their models.
 pub fn Catalog.read(edit self, text: Str) {
@@ -79,17 +78,14 @@ pub fn Catalog.read(edit self, text: Str) {
       }
       ["put", name, ..] => {
         edit open = draft else fail Mistake { line, problem: :stray_put }
-        open.close_layers()
+        if open.body is :typed(layers) { check_last_layer(layers) }
         put = parse_put(line, words[2..], @palette)
         piece = @find(name) else fail Mistake { line, problem: :unknown_name }
         open.put(line, piece, put)
       }
       ["layer", ..] => {
         edit open = draft else fail Mistake { line, problem: :stray_layer }
-        if open.built is not none { fail Mistake { line, problem: :after_put } }
-        open.check_last_layer()
-        repeat = parse_repeat(words[1..]) else fail Mistake { line, problem: :bad_layer }
-        open.layers.push(Layer { line, repeat })
+        open.add_layer(line, words[1..])
       }
       [_] => {
         edit open = draft else fail Mistake { line, problem: :stray_row }
@@ -203,10 +199,17 @@ fn parse_paint_letter(line: Int, mark: u8, palette: Palette) -> Material {
   material
 }
 
+fn Draft.add_layer(edit self, line: Int, words: [Str]) {
+  :typed(layers) = edit @body else fail Mistake { line, problem: :after_put }
+  check_last_layer(layers)
+  repeat = parse_repeat(words) else fail Mistake { line, problem: :bad_layer }
+  layers.push(Layer { line, repeat })
+}
+
 // `content` still has its indentation, so that a mistake's column is the one in the editor.
 fn Draft.add_row(edit self, line: Int, content: Str, palette: Palette) {
-  if @built is not none { fail Mistake { line, problem: :after_put } }
-  if @layers.is_empty() { fail Mistake { line, problem: :stray_row } }
+  :typed(layers) = edit @body else fail Mistake { line, problem: :after_put }
+  if layers.is_empty() { fail Mistake { line, problem: :stray_row } }
   indent = content.size - content.trim_start().size
   var row = List<Material?>()
   for at, mark in content.trim().bytes {
@@ -220,38 +223,41 @@ fn Draft.add_row(edit self, line: Int, content: Str, palette: Palette) {
     }
   }
 
-  if @layers[0].rows.first() is some(first) and first.size != row.size {
+  if layers[0].rows.first() is some(first) and first.size != row.size {
     fail Mistake { line, problem: :uneven_row }
   }
 
-  @layers[@layers.size - 1].rows.push(row)
+  layers[layers.size - 1].rows.push(row)
 }
 
 // A layer's rows are counted as soon as it ends, so that no later mistake is shown first.
-fn Draft.check_last_layer(self) {
-  layer = @layers.last() else return
+fn check_last_layer(layers: [Layer]) {
+  layer = layers.last() else return
   if layer.rows.is_empty() { fail Mistake { line: layer.line, problem: :empty_layer } }
-  if layer.rows.size != @layers[0].rows.size {
+  if layer.rows.size != layers[0].rows.size {
     fail Mistake { line: layer.line, problem: :uneven_layer }
   }
 }
 
-// The layers end at the first put, or else with the draft.
-fn Draft.close_layers(edit self) {
-  if @layers.is_empty() or @built is not none { return }
-  @check_last_layer()
+// There has to be a layer, and each has to have been checked.
+fn stacked(layers: [Layer]) -> Piece {
   var stack = List<Size>()  // Which layer is at each height.
-  for at, layer in @layers { stack.grow_by(layer.repeat, at) }
+  for at, layer in layers { stack.grow_by(layer.repeat, at) }
 
   // A layer is typed as it's seen from above, so its last row is the front.
-  bottom = @layers[0].rows
-  @built = Piece(Model(bottom[0].size, bottom.size, stack.size, cell => {
-    @layers[stack[cell.z]].rows[bottom.size - 1 - cell.y][cell.x]
+  bottom = layers[0].rows
+  Piece(Model(bottom[0].size, bottom.size, stack.size, cell => {
+    layers[stack[cell.z]].rows[bottom.size - 1 - cell.y][cell.x]
   }))
 }
 
 fn Draft.put(edit self, line: Int, piece: Piece, put: Put) {
-  var host = @built.take() else piece.turned_base(put.facing)
+  var host = match replace(edit @body, :typed([])) {
+    :typed([]) => piece.turned_base(put.facing)
+    :typed(layers) => stacked(layers)
+    :built(so_far) => so_far
+  }
+
   host.put(piece, put) catch e {
     match e {
       TooFar(_) => fail Mistake { line, problem: :too_far }
@@ -259,16 +265,20 @@ fn Draft.put(edit self, line: Int, piece: Piece, put: Put) {
     }
   }
 
-  @built = host
+  @body = :built(host)
 }
 
 fn Catalog.add_draft(edit self, take draft: Draft) {
-  // Every put brings a cube.
-  has_cubes = draft.built is not none
-    or draft.layers.any(layer => layer.rows.any(row => row.any(cell => cell is not none)))
-  draft.close_layers()
-  if not has_cubes { fail Mistake { line: draft.line, problem: :empty_model } }
-
   edit finished = if draft.is_part { @parts } else { @models }
-  finished[draft.name] = draft.built.take() else panic("cubes come from a layer or a put")
+  finished[draft.name] = match take draft.body {
+    :built(piece) => piece  // Every put brings a cube.
+    :typed(layers) => {
+      check_last_layer(layers)
+      if not layers.any(layer => layer.has_cubes()) {
+        fail Mistake { line: draft.line, problem: :empty_model }
+      }
+
+      stacked(layers)
+    }
+  }
 }
