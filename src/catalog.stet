@@ -60,6 +60,25 @@ type Draft { line: Int, name: Text, is_part: Bool, body: Body = :typed([]) }
 // The first put turns the layers into a piece, to which it and any later puts add their cubes.
 type Body = typed(List<Layer>) | built(Piece)
 
+type LineKind = blank | material | shadow | model_or_part | put | layer | row | unknown
+
+fn kind_of(words: [Str]) -> LineKind {
+  match words {
+    [] => :blank
+    ["material", ..] => :material
+    ["shadow", ..] => :shadow
+    ["layer", ..] => :layer
+    // A line that's only `part` or `put` is a row.
+    ["model", ..] | ["part", _, ..] => :model_or_part
+    ["put", _, ..] => :put
+    [_] => :row
+    else => :unknown
+  }
+}
+
+// Alone on a line, these letters would be read as a word of the format, and not as cubes.
+pub fn is_keyword(letters: Str) -> Bool { kind_of([letters]) != :row }
+
 // Adds one file. It may use the materials of earlier files, but can't continue their models.
 pub fn Catalog.read(edit self, text: Str) {
   var draft: Draft? = none
@@ -67,31 +86,30 @@ pub fn Catalog.read(edit self, text: Str) {
     line = index + 1
     (content, _comment) = whole_line.cut_text("//")
     words = content.words().list()
-    match words {
-      [] => {}
-      ["material", ..] => @add_material(line, words[1..])
-      ["shadow", ..] => @set_shadow(line, words[1..])
-      // A line that's only `part` or `put` is a row.
-      ["model", ..] | ["part", _, ..] => {
+    match kind_of(words) {
+      :blank => {}
+      :material => @add_material(line, words[1..])
+      :shadow => @set_shadow(line, words[1..])
+      :model_or_part => {
         if draft.take() is some(finished) { @add_draft(finished) }
         draft = @start_draft(line, words)
       }
-      ["put", name, ..] => {
+      :put => {
         edit open = draft else fail Mistake { line, problem: :stray_put }
         if open.body is :typed(layers) { check_last_layer(layers) }
         put = parse_put(line, words[2..], @palette)
-        piece = @find(name) else fail Mistake { line, problem: :unknown_name }
+        piece = @find(words[1]) else fail Mistake { line, problem: :unknown_name }
         open.put(line, piece, put)
       }
-      ["layer", ..] => {
+      :layer => {
         edit open = draft else fail Mistake { line, problem: :stray_layer }
         open.add_layer(line, words[1..])
       }
-      [_] => {
+      :row => {
         edit open = draft else fail Mistake { line, problem: :stray_row }
         open.add_row(line, content, @palette)
       }
-      else => fail Mistake { line, problem: :unknown_line }
+      :unknown => fail Mistake { line, problem: :unknown_line }
     }
   }
 

@@ -1,9 +1,7 @@
 // Writes a model as the artist would type it, for --show.
+import ./catalog
 import ./model { Model }
 import ./vector { Vector }
-
-// Alone on a line, these are read as words and not as cubes.
-const keywords: [Str] = ["layer", "model", "material", "shadow"]
 
 // It has a layer for each height from the ground to the highest cube.
 pub fn typed(name: Str, model: Model) -> Text {
@@ -13,7 +11,7 @@ pub fn typed(name: Str, model: Model) -> Text {
   }
 
   // Puts can spell a keyword. Air on both sides makes it a row again, and keeps the anchor.
-  air = if layers.any(rows => rows.any(row => keywords.has(row))) { "." } else { "" }
+  air = if layers.any(rows => rows.any(row => catalog.is_keyword(row))) { "." } else { "" }
   var text = "model {name}\n"
   for rows in layers {
     text.add("layer\n")
