@@ -77,13 +77,12 @@ pub fn Extent.slot_of(self, cell: Vector) -> Int {
 
 pub fn Extent.cell_in(self, slot: Size) -> Vector {
   proved require slot < @slot_count()
-  claim @holds(result) and @slot_of(result) == slot
+  claim @holds(result) and @slots_before(result.x, result.y, result.z) == slot
 
   size = @size()
-  (row, layer) = (slot / size.x, slot / size.x / size.y)
-  prove 0 <= row < size.z * size.y
-  prove 0 <= layer < size.z
-  @low.plus(Vector { x: slot % size.x, y: row % size.y, z: layer })
+  prove 0 <= slot / size.x < size.z * size.y
+  prove 0 <= slot / size.x / size.y < size.z
+  @low.plus(Vector { x: slot % size.x, y: slot / size.x % size.y, z: slot / size.x / size.y })
 }
 
 // Lists a value for each cell, in that cell's slot.
