@@ -1,6 +1,5 @@
 import ./camera { Angle }
-
-type Place = Int where 0 <= it <= 2
+import ./samples { CellOf3, SmallScale, model_with, vector_of }
 
 // The faces that each angle sees: their steps down, their normal, and two directions along them.
 fn faces_seen(angle: Angle) -> List<(Int, Vector, Vector, Vector)> {
@@ -30,9 +29,9 @@ fn neighbors(percent: Int) -> List<Int> {
   if percent <= 33 { [0, -1] } else if percent >= 67 { [0, 1] } else { [0] }
 }
 
-test "every face is shaded as README.md says" (places: List<(Place, Place, Place)>, angle: Angle) {
-  cubes = places.map(((x, y, z)) => Vector { x, y, z })
-  model = Model(3, 3, 3, cell => if cubes.has(cell) { 'a' } else { none })
+test "every face is shaded as README.md says" (cells: List<CellOf3>, angle: Angle) {
+  cubes = cells.map(cell => vector_of(cell))
+  model = model_with((3, 3, 3), cubes)
   camera = Camera(model, 4, angle)
   for cube in Set.of(cubes) {
     for (face_steps, normal, across, along) in faces_seen(angle) {
@@ -76,17 +75,16 @@ fn points_around(hit: Hit, across: Vector, along: Vector, units: Int) -> List<Ve
   })
 }
 
-type Side = Int where 3 <= it <= 4
-type SmallScale = Int where 1 <= it <= 7
+type ThreeOrFour = Int where 3 <= it <= 4
 
 test "each pixel is lit or shadowed as its face is around it, even on the face's very edge" (
-  places: List<(Place, Place, Place)>,
-  size: (Side, Side),
+  cells: List<CellOf3>,
+  size: (ThreeOrFour, ThreeOrFour),
   scale: SmallScale,
   angle: Angle,
 ) {
-  cubes = Set.of(places.map(((x, y, z)) => Vector { x, y, z })).keys()
-  model = Model(size.0, size.1, 3, cell => if cubes.has(cell) { 'a' } else { none })
+  cubes = Set.of(cells.map(cell => vector_of(cell))).keys()
+  model = model_with((size.0, size.1, 3), cubes)
   camera = Camera(model, scale, angle)
   canvas = camera.canvas(model)
   for y in canvas.top..canvas.top + canvas.height {

@@ -1,4 +1,4 @@
-import ./samples { lettered }
+import ./samples { CellOf4, lettered, model_with, vector_of }
 import ./turning { turn }
 
 test "a cell holds what it was given, and there's air all around" {
@@ -8,23 +8,14 @@ test "a cell holds what it was given, and there's air all around" {
   expect model.cube(Vector { x, y, z }) is none
 }
 
-type Place = Int where 0 <= it <= 3
-
 test "a model stores only the smallest extent around its cubes, however it's turned" (
-  places: List<(Place, Place, Place)>,
+  listed: List<CellOf4>,
 ) {
-  if places.is_empty() { return }
-  var model = Model(4, 6, 5, cell => {
-    if places.any(place => cell == Vector { x: place.0, y: place.1, z: place.2 }) {
-      'a'
-    } else {
-      none
-    }
-  })
-
+  if listed.is_empty() { return }
+  var model = model_with((4, 6, 5), listed.map(cell => vector_of(cell)))
   for _ in 0..4 {
     cells = model.cube_list().map(cube => cube.cell)
-    expect cells.size == Set.of(places).size
+    expect cells.size == Set.of(listed).size
     Extent { low, high } = model.extent
     expect cells.any(cell => cell.x == low.x) and cells.any(cell => cell.x == high.x - 1)
     expect cells.any(cell => cell.y == low.y) and cells.any(cell => cell.y == high.y - 1)

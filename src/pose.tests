@@ -1,4 +1,5 @@
 import ./palette { Palette }
+import ./samples { SmallScale }
 import ./turning { turn }
 import ./view { Content, Facing }
 
@@ -47,7 +48,6 @@ fn fits(take host: Pose, placement: Placement) -> Bool {
 }
 
 type Near = Int where -6 <= it <= 6
-type SmallScale = Int where 1 <= it <= 7
 
 test "a put on a base of air stores only its own cubes" (
   x: Near,

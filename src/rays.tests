@@ -1,13 +1,11 @@
-fn vector(x: Int, y: Int, z: Int) -> Vector { Vector { x, y, z } }
+import ./samples { CellOf3, model_with, vector_of }
 
-fn model_with(cubes: [Vector]) -> Model {
-  Model(3, 3, 3, cell => if cubes.has(cell) { 'a' } else { none })
-}
+fn vector(x: Int, y: Int, z: Int) -> Vector { Vector { x, y, z } }
 
 fn ray(origin: Vector, direction: Vector) -> Ray { Ray { origin, direction, units: 100 } }
 
 test "a ray stops at the first face that it meets" {
-  model = model_with([vector(1, 1, 0), vector(1, 1, 1)])
+  model = model_with((3, 3, 3), [vector(1, 1, 0), vector(1, 1, 1)])
   expect trace(model, ray(vector(150, 120, 900), vector(0, 0, -1)))
     == Hit { material: 'a', normal: vector(0, 0, 1), point: vector(150, 120, 201) }
   expect trace(model, ray(vector(150, -100, 250), vector(0, 2, -1)))
@@ -16,13 +14,13 @@ test "a ray stops at the first face that it meets" {
 }
 
 test "a hit is where the ray crosses the face, however long its direction is" {
-  model = model_with([vector(1, 1, 1)])
+  model = model_with((3, 3, 3), [vector(1, 1, 1)])
   expect trace(model, ray(vector(50, -100, 250), vector(1, 2, -1).times(each(1..=120))))?.point
     == vector(150, 99, 150)
 }
 
 test "a ray can't slip between two cubes that share an edge" {
-  model = model_with([vector(1, 0, 0), vector(0, 1, 0)])
+  model = model_with((3, 3, 3), [vector(1, 0, 0), vector(0, 1, 0)])
   expect trace(model, ray(vector(50, 50, 90), vector(5, 5, -1))) is not none
 }
 
@@ -47,16 +45,12 @@ fn passage(ray: Ray, cell: Vector) -> (Int, Int)? {
   if enters <= leaves { (enters, leaves) } else { none }
 }
 
-type Place = Int where 0 <= it <= 2
 type Start = Int where -6 <= it <= 18
 
-test "stepping agrees with trying every cube" (
-  places: List<(Place, Place, Place)>,
-  start: (Start, Start, Start),
-) {
-  origin = vector(start.0, start.1, start.2)
-  cubes = places.map(((x, y, z)) => vector(x, y, z)).filter(cell => cell != origin.over(4))
-  model = model_with(cubes)
+test "stepping agrees with trying every cube" (cells: List<CellOf3>, start: (Start, Start, Start)) {
+  origin = vector_of(start)
+  cubes = cells.map(cell => vector_of(cell)).filter(cell => cell != origin.over(4))
+  model = model_with((3, 3, 3), cubes)
   for x in -3..=3 {
     for y in -3..=3 {
       for z in [-3, -1, 2] {

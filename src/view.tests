@@ -1,4 +1,5 @@
 import ./catalog { Catalog }
+import ./samples { CellOf4, Side, SmallScale, model_of, model_without, vector_of }
 import ./sketches { sketch_of }
 
 // With this ramp, a pixel's color is how many steps down it is, and an outline is 7. The
@@ -225,10 +226,6 @@ test "a turning post doesn't jump sideways when its sides run through the middle
   expect offsets == List.filled(8, offsets[0])
 }
 
-type Side = Int where 1 <= it <= 4
-type Place = Int where 0 <= it <= 3
-type SmallScale = Int where 1 <= it <= 7
-
 // The slow way to see a model from the front, with no rays. Returns how far over the ground the
 // nearest cube is at a pixel's middle, in quarter pixels up the screen, and that cube's material.
 fn seen_at(model: Model, scale: Scale, x: Int, y: Int) -> (Int, Material)? {
@@ -278,16 +275,12 @@ fn expect_outlined(model: Model, scale: Scale, facing: Facing) {
 type Straight = Facing where it.angle == :straight
 
 test "a straight view is outlined just where a neighbor is nearer by a drop of one cube" (
-  cubes: List<(Place, Place, Place, Bool)>,
+  cubes: List<(CellOf4, Bool)>,
   scale: SmallScale,
   facing: Straight,
 ) {
-  model = Model(4, 5, 4, cell => {
-    cube = try cubes.first_where(cube => cell == Vector { x: cube.0, y: cube.1, z: cube.2 })
-    if cube.3 { 'a' } else { 'b' }
-  })
-
-  expect_outlined(model, scale, facing)
+  listed = cubes.map(((cell, is_a)) => (vector_of(cell), Material.of(if is_a { 'a' } else { 'b' })))
+  expect_outlined(model_of((4, 5, 4), listed, the_rest: none), scale, facing)
 }
 
 test "at every scale, stairs from the side are outlined between their treads" {
@@ -297,15 +290,12 @@ test "at every scale, stairs from the side are outlined between their treads" {
 
 test "air around a model, or above it, moves and cuts nothing" (
   size: (Side, Side, Side),
-  holes: List<(Place, Place, Place)>,
+  holes: List<CellOf4>,
   scale: SmallScale,
   facing: Facing,
 ) {
   palette = Palette { ramps: Map.of_pairs([('a', [0, 1, 2, 3, 4, 5, 6, 7, 8])]), ground_shadow: 9 }
-  model = Model(size.0, size.1, size.2, cell => {
-    if holes.any(hole => cell == Vector { x: hole.0, y: hole.1, z: hole.2 }) { none } else { 'a' }
-  })
-
+  model = model_without(size, holes.map(hole => vector_of(hole)))
   padded = Model(size.0 + 2, size.1 + 4, size.2 + 1, cell => {
     model.cube(cell.minus(Vector { x: 1, y: 2, z: 0 }))
   })
@@ -355,7 +345,7 @@ test "the air around a model adds no pixels to draw" (
   (width, depth, height) = (before.0 + size.0, before.1 + size.1, before.2 + size.2)
   block = Model(size.0, size.1, size.2, _ => 'a')
   padded = Model(width + after.0, depth + after.1, height + after.2, cell => {
-    block.cube(cell.minus(Vector { x: before.0, y: before.1, z: before.2 }))
+    block.cube(cell.minus(vector_of(before)))
   })
 
   model = turn(padded, facing.quarter_turns)
@@ -385,15 +375,12 @@ fn screen_after(sprites: [Sprite]) -> Map<(Int, Int), Color> {
 
 test "a shadow with its model over it is the whole view, and paint doesn't change it" (
   size: (Side, Side, Side),
-  holes: List<(Place, Place, Place)>,
+  holes: List<CellOf4>,
   scale: SmallScale,
   facing: Facing,
 ) {
   palette = Palette { ramps: Map.of_pairs([('a', [0, 1, 2, 3, 4]), ('b', [9])]), ground_shadow: 9 }
-  model = Model(size.0, size.1, size.2, cell => {
-    if holes.any(hole => cell == Vector { x: hole.0, y: hole.1, z: hole.2 }) { none } else { 'a' }
-  })
-
+  model = model_without(size, holes.map(hole => vector_of(hole)))
   shadow = Content.shadows_only.draw(model, palette, scale, facing)
   expect screen_after([shadow, Content.models_only.draw(model, palette, scale, facing)])
     == screen_after([Content.whole_views.draw(model, palette, scale, facing)])
