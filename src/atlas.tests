@@ -1,7 +1,7 @@
-// Semicolons separate the lines of the models.
-fn atlas_of(models: Str, content: Content = :whole_views, scale: Scale = 4) -> Atlas {
-  var catalog = Catalog {}
-  catalog.read("material a 000001 000002 000003\nmaterial b 000004\n" + models.replace(";", "\n"))
+import ./samples { as_text, catalog_of }
+
+fn atlas_of(lines: Str, content: Content = :whole_views, scale: Scale = 4) -> Atlas {
+  catalog = catalog_of(as_text("material a 000001 000002 000003;material b 000004;{lines}"))
   build(catalog, scale, content)
 }
 

@@ -1,11 +1,6 @@
 import random
+import ./samples { as_text, catalog_of }
 import ./vector { Vector }
-
-fn catalog_of(text: Str) -> Catalog {
-  var catalog = Catalog {}
-  catalog.read(text)
-  catalog
-}
 
 const sample = """
   // A comment
@@ -41,10 +36,10 @@ test "layers are stacked from the bottom, and the last row is the front" {
   expect List.filled_by(3, z => step.cube(Vector { x: 2, y: 0, z })) == ['w', 'w', none]
 }
 
-type Side = Int where 1 <= it <= 100
+type LongSide = Int where 1 <= it <= 100
 type TypedLayers = List<(u8, u8)> where 1 <= it.size <= 6  // Each has a repeat and a seed.
 
-test "a model is read back cube for cube" (width: Side, depth: Side, layers: TypedLayers) {
+test "a model is read back cube for cube" (width: LongSide, depth: LongSide, layers: TypedLayers) {
   var text = "material w 000001\nmaterial W 000002\nmodel m\n", stack = List<List<Text>>()
   for (repeat, seed) in layers {
     var rng = random.new(seed)
@@ -95,9 +90,9 @@ test "a later file uses earlier materials, but can't continue a model" {
   expect catalog.read("put dot") fails Mistake { line: 1, problem: :stray_put, .. }
 }
 
-// Reads these lines, separated by semicolons, after a first line that gives shades for w.
+// Reads these lines after a first line that gives shades for w.
 fn mistake_in(lines: Str) -> (Int, Problem)? {
-  _ = catalog_of("material w #000000\n" + lines.replace(";", "\n")) catch mistake {
+  _ = catalog_of(as_text("material w #000000;{lines}")) catch mistake {
     return (mistake.line, mistake.problem)
   }
 

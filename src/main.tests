@@ -5,6 +5,7 @@ import server/scenarios {
   CommandResult, check_concurrent, read_file, read_file_bytes, run_command, write_file,
 }
 import system { FakeDisk }
+import ./samples { as_text }
 
 fn with_tool(scene: fn()) {
   files: [(Str, [u8])] = [
@@ -82,15 +83,12 @@ test "a part can be shown, and gets no views" with scenarios {
   })
 }
 
-// Writes three materials, and then these lines, which semicolons separate.
+// Writes three materials, and then these lines.
 fn write_models(name: Str, lines: Str) {
-  write_file(
-    name,
-    "material a 101010;material b 201000;material c 001020;{lines}".replace(";", "\n"),
-  )
+  write_file(name, as_text("material a 101010;material b 201000;material c 001020;{lines}"))
 }
 
-fn printed(lines: Str) -> CommandResult { CommandResult { stdout: "{lines};".replace(";", "\n") } }
+fn printed(lines: Str) -> CommandResult { CommandResult { stdout: as_text("{lines};") } }
 
 test "a model is built from the pieces of an earlier file" with scenarios {
   with_tool(() => {

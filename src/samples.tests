@@ -1,4 +1,5 @@
 // Ways to make small models, for tests.
+import ./catalog { Catalog }
 import ./model { Model }
 import ./palette { Material }
 import ./vector { Vector }
@@ -37,4 +38,19 @@ pub fn model_without(size: (Size, Size, Size), holes: [Vector]) -> Model {
 // No two cells of a model this small have the same letter.
 pub fn lettered(width: Side, depth: Side) -> Model {
   Model(width, depth, 2, cell => Material.of(65 + cell.x + 4 * cell.y + 32 * cell.z))
+}
+
+// In a test's short text, semicolons separate the lines.
+pub fn as_text(lines: Str) -> Text { lines.replace(";", "\n") }
+
+pub fn catalog_of(text: Str) -> Catalog {
+  var catalog = Catalog {}
+  catalog.read(text)
+  catalog
+}
+
+// The model that these layers make, whose letters may be a and b.
+pub fn typed_model(layers: Str) -> Model {
+  catalog = catalog_of(as_text("material a 000001;material b 000002;model m;{layers}"))
+  catalog.models["m"].poses[0].grid
 }

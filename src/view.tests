@@ -1,40 +1,36 @@
-import ./catalog { Catalog }
-import ./samples { CellOf4, Side, SmallScale, model_of, model_without, vector_of }
+import ./samples { CellOf4, Side, SmallScale, model_of, model_without, typed_model, vector_of }
 import ./sketches { sketch_of }
 
-// With this ramp, a pixel's color is how many steps down it is, and an outline is 7. The
+// A pixel of the material a has the color of how many steps down it is, and its outline is 7. The
 // material b is all 9, with an outline of 6.
-const shades = """
-  material a 000007 000004 000003 000002 000001 000000
-  material b 000006 000009 000009 000009 000009
-  """
-
-// Semicolons separate the model's layers, and spaces separate their rows.
-fn view_of(layers: Str, scale: Scale, facing: Facing, ground_shadow: Color? = none) -> Sprite {
-  var catalog = Catalog { palette: Palette { ground_shadow } }
-  catalog.read("{shades}\nmodel m\nlayer\n" + layers.replace(";", " layer ").replace(" ", "\n"))
-  Content.whole_views.draw(catalog.models["m"].poses[0].grid, catalog.palette, scale, facing)
+const no_shadow = Palette {
+  ramps: Map.of_pairs([('a', [7, 4, 3, 2, 1, 0]), ('b', [6, 9, 9, 9, 9])]),
 }
 
-// The shadow's color is 8.
+const with_shadow = Palette { ..no_shadow, ground_shadow: 8 }
+
+fn view_of(layers: Str, scale: Scale, facing: Facing, palette: Palette = no_shadow) -> Sprite {
+  Content.whole_views.draw(typed_model(layers), palette, scale, facing)
+}
+
 fn shadow_of(model: Model, scale: Scale, facing: Facing) -> Sprite {
-  Content.shadows_only.draw(model, Palette { ground_shadow: 8 }, scale, facing)
+  Content.shadows_only.draw(model, with_shadow, scale, facing)
 }
 
 // Where each pixel of this color is, counted from the anchor.
-fn places_of(color: Color, sprite: Sprite) -> List<(Int, Int)> {
-  var places = List<(Int, Int)>()
+fn pixels_of(color: Color, sprite: Sprite) -> List<(Int, Int)> {
+  var pixels = List<(Int, Int)>()
   for y, row in sprite.picture.rows {
     for x, pixel in row {
-      if pixel == color { places.push((x - sprite.anchor_x, y - sprite.anchor_y)) }
+      if pixel == color { pixels.push((x - sprite.anchor_x, y - sprite.anchor_y)) }
     }
   }
 
-  places
+  pixels
 }
 
 test "a cube from the front" {
-  cube = view_of("a", 4, :south)
+  cube = view_of("layer;a", 4, :south)
   expect (cube.anchor_x, cube.anchor_y) == (3, 5)
   expect sketch_of(cube.picture) == """
     .7777.
@@ -48,7 +44,7 @@ test "a cube from the front" {
 }
 
 test "a cube from a corner" {
-  cube = view_of("a", 6, :south_east)
+  cube = view_of("layer;a", 6, :south_east)
   expect (cube.anchor_x, cube.anchor_y) == (5, 8)
   expect sketch_of(cube.picture) == """
     ....77....
@@ -66,7 +62,7 @@ test "a cube from a corner" {
 }
 
 test "a shadow falls on the ground behind and to the right, if it has a color" {
-  expect sketch_of(view_of("a;a", 4, :south, ground_shadow: 8).picture) == """
+  expect sketch_of(view_of("layer x2;a", 4, :south, with_shadow).picture) == """
     .7777....
     700007...
     700007...
@@ -98,7 +94,7 @@ test "a shadow that falls between the middles of pixels is empty, on any grid" {
 }
 
 test "a floating cube shadows the floor below it, and not the floor nearer the sun" {
-  floor = view_of("aaaa aaaa;.... ....;.... .b..", 4, :south)
+  floor = view_of("layer;aaaa;aaaa;layer;....;....;layer;....;.b..", 4, :south)
   expect sketch_of(floor.picture) == """
     .....6666.........
     ....699996........
@@ -118,11 +114,12 @@ test "a floating cube shadows the floor below it, and not the floor nearer the s
 
 test "a floor is darker where it meets a wall" {
   // The wall is on the right, so its shadow falls away from the floor.
-  expect sketch_of(view_of("aab;..b", 6, :south).picture).lines()[6] == "70000000000119999996"
+  expect sketch_of(view_of("layer;aab;layer;..b", 6, :south).picture).lines()[6]
+    == "70000000000119999996"
 }
 
 test "a flat wall has no crevices between its cubes" {
-  wall = view_of("aaa aaa;aaa aaa", each(3, 4, 6), :south)
+  wall = view_of("layer x2;aaa;aaa", each(3, 4, 6), :south)
   expect wall.picture.rows.all(row => row[1..row.size - 1].all(pixel => pixel == row[1]))
 }
 
@@ -132,13 +129,14 @@ fn profile_of(layers: Str) -> Text {
 }
 
 test "a drop behind an edge is outlined, but a step up and a change of material aren't" {
-  expect profile_of("a a a a;. . . a") == "7007001111117"
-  expect profile_of("a a;a .") == "700112101117"
-  expect profile_of("a b") == "700999996"
+  expect profile_of("layer;a;a;a;a;layer;.;.;.;a") == "7007001111117"
+  expect profile_of("layer;a;a;layer;a;.") == "700112101117"
+  expect profile_of("layer;a;b") == "700999996"
 }
 
 test "at every scale, a drop of one cube is outlined and a narrow groove isn't" {
-  (layers, inner_outlines) = each(("a a a a a a;. . . . . a", 1), ("a a . a a", 0))
+  (layers, inner_outlines) =
+    each(("layer;a;a;a;a;a;a;layer;.;.;.;.;.;a", 1), ("layer;a;a;.;a;a", 0))
   picture = view_of(layers, each(1..=32), :south).picture
   expect picture.rows.count(row => row[1] == 7) == 2 + inner_outlines
 }
@@ -149,19 +147,19 @@ fn row_above(sprite: Sprite, pixels: Int) -> Text {
 }
 
 test "a stud's top is outlined on its left and right" {
-  stud = view_of("aaa aaa aaa aaa;... ... ... .a.", 4, :south)
+  stud = view_of("layer;aaa;aaa;aaa;aaa;layer;...;...;...;.a.", 4, :south)
   expect [5, 4, 3, 2].map(pixels => row_above(stud, pixels))
     == ["70000777700007", "70007000070007", "70007000070007", "70001111121007"]
 }
 
 test "a shadow reaches the last column of a face, whose middle is on the face's edge" {
-  posts = view_of("..a .a.;..a .a.;..a .a.;..a .a.", 5, :south)
+  posts = view_of("layer x4;..a;.a.", 5, :south)
   expect row_above(posts, 5) == "711111322227"
   for pixels in 1..=9 { expect row_above(posts, pixels).ends_with("27") }
 }
 
 test "from a corner, both back edges of a block are outlined in its own darkest shade" {
-  expect sketch_of(view_of("aaa aaa aaa;... ... b..", 6, :south_east).picture) == """
+  expect sketch_of(view_of("layer;aaa;aaa;aaa;layer;...;...;b..", 6, :south_east).picture) == """
     ............77............
     ..........770077..........
     ........7700000077........
@@ -186,7 +184,7 @@ test "from a corner, both back edges of a block are outlined in its own darkest 
 
 test "a flat top has no outline inside it at any scale" {
   (scale, facing) = (each(1..=32), each(Facing.south, Facing.south_east))
-  for row in sketch_of(view_of("aa aa", scale, facing).picture).lines() {
+  for row in sketch_of(view_of("layer;aa;aa", scale, facing).picture).lines() {
     expect not row.trim_chars(ascii_set(".7")).contains("7")
   }
 }
@@ -202,24 +200,28 @@ test "the front faces the way that the view's name says" {
     (Facing.west, -1, 0),
     (Facing.south_west, -1, 1),
   )
-  middle = places_of(9, view_of("... .b. ...", 6, facing))[0]
-  front = places_of(9, view_of("... ... .b.", 6, facing))[0]
+  middle = pixels_of(9, view_of("layer;...;.b.;...", 6, facing))[0]
+  front = pixels_of(9, view_of("layer;...;...;.b.", 6, facing))[0]
   expect ((front.0 - middle.0).sign(), (front.1 - middle.1).sign()) == (right, down)
 }
 
 test "a post in the middle stays still while an arm swings around it" {
   facing = each(Facing.all)
   scale: Scale = each(1, 2, 3, 4, 5, 6)
-  post = "..... ..a.. .....;".repeat(3)
-  lopsided = view_of("..... ..aaa ....a;{post}..... ..b.. .....", scale, facing)
-  alone = view_of("a;a;a;a;b", scale, if facing.angle == :straight { :south } else { :south_east })
-  expect places_of(9, lopsided) == places_of(9, alone)
+  post = "layer x3;.....;..a..;.....;layer;.....;..b..;....."
+  lopsided = view_of("layer;.....;..aaa;....a;{post}", scale, facing)
+  alone = view_of(
+    "layer x4;a;layer;b",
+    scale,
+    if facing.angle == :straight { :south } else { :south_east },
+  )
+  expect pixels_of(9, lopsided) == pixels_of(9, alone)
 }
 
 test "a turning post doesn't jump sideways when its sides run through the middles of pixels" {
   // Twice the distance from the anchor to the middle of each view.
   offsets = Facing.all.map(facing => {
-    post = view_of("a;a", 5, facing)
+    post = view_of("layer x2;a", 5, facing)
     post.picture.width - 2 * post.anchor_x
   })
 
@@ -294,24 +296,19 @@ test "air around a model, or above it, moves and cuts nothing" (
   scale: SmallScale,
   facing: Facing,
 ) {
-  palette = Palette { ramps: Map.of_pairs([('a', [0, 1, 2, 3, 4, 5, 6, 7, 8])]), ground_shadow: 9 }
   model = model_without(size, holes.map(hole => vector_of(hole)))
   padded = Model(size.0 + 2, size.1 + 4, size.2 + 1, cell => {
     model.cube(cell.minus(Vector { x: 1, y: 2, z: 0 }))
   })
 
-  (tight, loose) = (
-    Content.whole_views.draw(model, palette, scale, facing),
-    Content.whole_views.draw(padded, palette, scale, facing),
-  )
-  expect tight == loose
+  expect Content.whole_views.draw(model, with_shadow, scale, facing)
+    == Content.whole_views.draw(padded, with_shadow, scale, facing)
   expect shadow_of(model, scale, facing) == shadow_of(padded, scale, facing)
 }
 
 test "a mast with no ground shadow is drawn on a narrow picture" {
   mast = Model(1, 1, 100, _ => 'a')
-  palette = Palette { ramps: Map.of_pairs([('a', [0])]) }
-  expect draw_model(mast, Camera(mast, 4, :straight), palette).picture.width <= 7
+  expect draw_model(mast, Camera(mast, 4, :straight), no_shadow).picture.width <= 7
 }
 
 fn expect_little_trimmed(drawn: Sprite) {
@@ -327,9 +324,8 @@ test "a solid model is drawn on little more than the pixels that are kept" (
   scale: SmallScale,
   angle: Angle,
 ) {
-  palette = Palette { ramps: Map.of_pairs([('a', [0])]) }
   model = Model(size.0, size.1, size.2, _ => 'a')
-  expect_little_trimmed(draw_model(model, Camera(model, scale, angle), palette))
+  expect_little_trimmed(draw_model(model, Camera(model, scale, angle), no_shadow))
   expect_little_trimmed(draw_shadow(model, Camera(model, scale, angle), 9))
 }
 
@@ -349,8 +345,7 @@ test "the air around a model adds no pixels to draw" (
   })
 
   model = turn(padded, facing.quarter_turns)
-  palette = Palette { ramps: Map.of_pairs([('a', [0])]) }
-  expect_little_trimmed(draw_model(model, Camera(model, scale, facing.angle), palette))
+  expect_little_trimmed(draw_model(model, Camera(model, scale, facing.angle), no_shadow))
 
   // A shadow may be too thin to keep any pixel, so this compares it with the bare block's.
   canvases = [turn(block, facing.quarter_turns), model].map(
