@@ -20,6 +20,20 @@ const sample = """
   w
   """
 
+// Reads these lines after a first line that gives shades for w.
+fn mistake_in(lines: Str) -> (Int, Problem)? {
+  _ = catalog_of(as_text("material w #000000;{lines}")) catch mistake {
+    return (mistake.line, mistake.problem)
+  }
+
+  none
+}
+
+// These lines start at line 6, in a model that can put the part p.
+fn mistake_in_host(lines: Str) -> (Int, Problem)? { mistake_in("part p;layer;w;model m;{lines}") }
+
+// Reading shades and layers.
+
 test "shades are read in order" {
   palette = catalog_of(sample).palette
   expect palette.ramps == Map.of_pairs([('w', [0x102030, 0xa0b0c0]), ('W', [0xffffff])])
@@ -64,6 +78,23 @@ test "a model is read back cube for cube" (width: LongSide, depth: LongSide, lay
   }
 }
 
+test "a line that's only put or part is a row, and any word can be a name" {
+  shades = "aprtu".bytes.map(letter => "material {Char(letter)} 000001").join(";")
+  expect mistake_in("{shades};model m;layer;{each("put", "part", " put // row")}") is none
+  name = each("put", "part", "at", "facing", "paint")
+  expect mistake_in("part {name};layer;w;model m;put {name} at 1 0 0") is none
+}
+
+test "a later file uses earlier materials, but can't continue a model" {
+  var catalog = catalog_of(sample)
+  catalog.read("model third\nlayer\nW")
+  expect catalog.models.keys() == ["step", "dot", "third"]
+  expect catalog.read("layer\nW") fails Mistake { line: 1, problem: :stray_layer, .. }
+  expect catalog.read("put dot") fails Mistake { line: 1, problem: :stray_put, .. }
+}
+
+// Line endings.
+
 test "a file from a Windows editor reads the same" {
   expect catalog_of("\u{feff}" + sample.replace("\n", "\r\n")) == catalog_of(sample)
 }
@@ -82,22 +113,7 @@ test "any mix of line endings gives the same models, and the same line for a mis
   expect catalog_of("{text}q") fails Mistake { line: 16, column: 1, problem: :unknown_letter }
 }
 
-test "a later file uses earlier materials, but can't continue a model" {
-  var catalog = catalog_of(sample)
-  catalog.read("model third\nlayer\nW")
-  expect catalog.models.keys() == ["step", "dot", "third"]
-  expect catalog.read("layer\nW") fails Mistake { line: 1, problem: :stray_layer, .. }
-  expect catalog.read("put dot") fails Mistake { line: 1, problem: :stray_put, .. }
-}
-
-// Reads these lines after a first line that gives shades for w.
-fn mistake_in(lines: Str) -> (Int, Problem)? {
-  _ = catalog_of(as_text("material w #000000;{lines}")) catch mistake {
-    return (mistake.line, mistake.problem)
-  }
-
-  none
-}
+// Mistakes in shades, models and parts.
 
 test "mistakes in shades" {
   expect mistake_in(each("material", "material a", "material ab #000000", "material . #000000"))
@@ -127,14 +143,6 @@ test "mistakes in models" {
   expect mistake_in("model a;layer;..;model b") == (2, :empty_model)
 }
 
-test "a layer's count of rows is reported before the next layer's mistakes, and after its own" {
-  expect mistake_in("model m;layer;ww;ww;layer;ww;layer;ww;wq") == (6, :uneven_layer)
-  expect mistake_in("model m;layer;ww;layer;ww;ww;layer x0;ww") == (5, :uneven_layer)
-  expect mistake_in("part m;layer;layer;wq") == (3, :empty_layer)
-  expect mistake_in("model m;layer;ww;ww;layer;wq;layer;ww;ww") == (7, :unknown_letter)
-  expect mistake_in("model m;layer;ww;layer;ww;ww;wq;layer;ww") == (8, :unknown_letter)
-}
-
 test "mistakes in parts" {
   expect mistake_in("part a b") == (2, :bad_part)
   expect mistake_in("part a;layer;w;{each("part", "model")} a") == (5, :second_part)
@@ -142,8 +150,32 @@ test "mistakes in parts" {
   expect mistake_in(each("part a", "part a;layer;.")) == (2, :empty_model)
 }
 
-// These lines start at line 6, in a model that can put the part p.
-fn mistake_in_host(lines: Str) -> (Int, Problem)? { mistake_in("part p;layer;w;model m;{lines}") }
+test "a layer is repeated from 1 to 1000 times" {
+  expect mistake_in("model a;layer {each("x1", "x1000")};w") is none
+  repeat = each("x0", "x1001", "x-1", "2", "x", "x2 x2", "x99999999999999999999")
+  expect mistake_in("model a;layer {repeat};w") == (3, :bad_layer)
+}
+
+test "a wrong cell is reported with its column" {
+  start = "material w #000000\nmodel a\nlayer\n"
+  expect catalog_of("{start}  w.q") fails Mistake { line: 4, column: 5, problem: :unknown_letter }
+  expect catalog_of("{start}wé") fails Mistake { line: 4, column: 2, problem: :bad_cell }
+}
+
+test "damaged text is either read, or refused with one of its lines" (at: u16, mark: Char?) {
+  cut = Int(at) % sample.size
+  text = if mark is some(new) {
+    "{sample[..cut]}{new}{sample[cut + 1..]}"
+  } else {
+    "{sample[..cut]}"
+  }
+
+  _ = catalog_of(text) catch mistake {
+    expect 1 <= mistake.line <= text.lines().size + text.count("\r")
+  }
+}
+
+// Mistakes in puts.
 
 test "a malformed put" {
   clauses = each(
@@ -201,6 +233,29 @@ test "frame counts have to agree" {
   expect mistake_in_host("put p at 0..1 0 0;model n;put m at 0..-1 4..5 1..0;put p;put m") is none
 }
 
+test "a put of any size that goes too far is a mistake" {
+  far = each("129", "72057594037927936", "9223372036854775807", "99999999999999999999")
+  at = each("{far} 0 0", "0 -{far} 0", "0 0 {far}")
+  expect mistake_in_host("put p at {at}") == (6, :too_far)
+}
+
+test "the limit is only on the cubes that a put brings" {
+  expect mistake_in_host("layer x200;w;put p") is none
+  expect mistake_in_host("layer;w;layer x200;.;model n;put m at 0 0 127") is none
+  expect mistake_in_host("layer;{".".repeat(300)}w;model n;put m at -23 0 0") is none
+  expect mistake_in_host("layer;{".".repeat(300)}w;model n;put m at -22 0 0") == (9, :too_far)
+}
+
+// Which of several mistakes is shown.
+
+test "a layer's count of rows is reported before the next layer's mistakes, and after its own" {
+  expect mistake_in("model m;layer;ww;ww;layer;ww;layer;ww;wq") == (6, :uneven_layer)
+  expect mistake_in("model m;layer;ww;layer;ww;ww;layer x0;ww") == (5, :uneven_layer)
+  expect mistake_in("part m;layer;layer;wq") == (3, :empty_layer)
+  expect mistake_in("model m;layer;ww;ww;layer;wq;layer;ww;ww") == (7, :unknown_letter)
+  expect mistake_in("model m;layer;ww;layer;ww;ww;wq;layer;ww") == (8, :unknown_letter)
+}
+
 test "a mistake in the layers comes before one in a put" {
   expect mistake_in_host("layer;put q") == (6, :empty_layer)
   expect mistake_in_host("layer;w;layer;w;w;put p at") == (8, :uneven_layer)
@@ -234,50 +289,5 @@ test "nothing on or below a layer line hides a mistake above it" (layers: List<(
     if line.starts_with("layer") and mistake_in_host(lines[..at].join(";")) is some(above) {
       expect above.1 == :empty_model or shown == above
     }
-  }
-}
-
-test "a put of any size that goes too far is a mistake" {
-  far = each("129", "72057594037927936", "9223372036854775807", "99999999999999999999")
-  at = each("{far} 0 0", "0 -{far} 0", "0 0 {far}")
-  expect mistake_in_host("put p at {at}") == (6, :too_far)
-}
-
-test "the limit is only on the cubes that a put brings" {
-  expect mistake_in_host("layer x200;w;put p") is none
-  expect mistake_in_host("layer;w;layer x200;.;model n;put m at 0 0 127") is none
-  expect mistake_in_host("layer;{".".repeat(300)}w;model n;put m at -23 0 0") is none
-  expect mistake_in_host("layer;{".".repeat(300)}w;model n;put m at -22 0 0") == (9, :too_far)
-}
-
-test "a line that's only put or part is a row, and any word can be a name" {
-  shades = "aprtu".bytes.map(letter => "material {Char(letter)} 000001").join(";")
-  expect mistake_in("{shades};model m;layer;{each("put", "part", " put // row")}") is none
-  name = each("put", "part", "at", "facing", "paint")
-  expect mistake_in("part {name};layer;w;model m;put {name} at 1 0 0") is none
-}
-
-test "a layer is repeated from 1 to 1000 times" {
-  expect mistake_in("model a;layer {each("x1", "x1000")};w") is none
-  repeat = each("x0", "x1001", "x-1", "2", "x", "x2 x2", "x99999999999999999999")
-  expect mistake_in("model a;layer {repeat};w") == (3, :bad_layer)
-}
-
-test "a wrong cell is reported with its column" {
-  start = "material w #000000\nmodel a\nlayer\n"
-  expect catalog_of("{start}  w.q") fails Mistake { line: 4, column: 5, problem: :unknown_letter }
-  expect catalog_of("{start}wé") fails Mistake { line: 4, column: 2, problem: :bad_cell }
-}
-
-test "damaged text is either read, or refused with one of its lines" (at: u16, mark: Char?) {
-  cut = Int(at) % sample.size
-  text = if mark is some(new) {
-    "{sample[..cut]}{new}{sample[cut + 1..]}"
-  } else {
-    "{sample[..cut]}"
-  }
-
-  _ = catalog_of(text) catch mistake {
-    expect 1 <= mistake.line <= text.lines().size + text.count("\r")
   }
 }

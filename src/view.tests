@@ -29,6 +29,18 @@ fn pixels_of(color: Color, sprite: Sprite) -> List<(Int, Int)> {
   pixels
 }
 
+// The middle column of a view from the front, from top to bottom.
+fn profile_of(layers: Str) -> Text {
+  sketch_of(view_of(layers, 4, :south).picture).lines().map(row => row[3..4]).join("")
+}
+
+// The row that's this many pixels above the anchor.
+fn row_above(sprite: Sprite, pixels: Int) -> Text {
+  sketch_of(sprite.picture).lines()[sprite.anchor_y - pixels]
+}
+
+// Shading.
+
 test "a cube from the front" {
   cube = view_of("layer;a", 4, :south)
   expect (cube.anchor_x, cube.anchor_y) == (3, 5)
@@ -61,38 +73,6 @@ test "a cube from a corner" {
     """
 }
 
-test "a shadow falls on the ground behind and to the right, if it has a color" {
-  expect sketch_of(view_of("layer x2;a", 4, :south, with_shadow).picture) == """
-    .7777....
-    700007...
-    700007...
-    711117...
-    711117...
-    711117888
-    711117888
-    71111788.
-    711117...
-    .7777....
-    """
-}
-
-test "a shadow that's drawn alone includes the ground under and behind the model" {
-  shadow = shadow_of(Model(1, 1, 2, _ => 'a'), 4, :south)
-  expect (shadow.anchor_x, shadow.anchor_y) == (2, 3)
-  expect sketch_of(shadow.picture) == """
-    ...88888
-    .8888888
-    8888888.
-    88888...
-    """
-}
-
-test "a shadow that falls between the middles of pixels is empty, on any grid" {
-  speck = Model(1, 1, each(4, 9), cell => if cell.z == 3 { 'a' } else { none })
-  expect shadow_of(speck, 1, each(Facing.all))
-    == Sprite { picture: Picture.clear(0, 0), anchor_x: 0, anchor_y: 0 }
-}
-
 test "a floating cube shadows the floor below it, and not the floor nearer the sun" {
   floor = view_of("layer;aaaa;aaaa;layer;....;....;layer;....;.b..", 4, :south)
   expect sketch_of(floor.picture) == """
@@ -112,6 +92,12 @@ test "a floating cube shadows the floor below it, and not the floor nearer the s
     """
 }
 
+test "a shadow reaches the last column of a face, whose middle is on the face's edge" {
+  posts = view_of("layer x4;..a;.a.", 5, :south)
+  expect row_above(posts, 5) == "711111322227"
+  for pixels in 1..=9 { expect row_above(posts, pixels).ends_with("27") }
+}
+
 test "a floor is darker where it meets a wall" {
   // The wall is on the right, so its shadow falls away from the floor.
   expect sketch_of(view_of("layer;aab;layer;..b", 6, :south).picture).lines()[6]
@@ -123,10 +109,7 @@ test "a flat wall has no crevices between its cubes" {
   expect wall.picture.rows.all(row => row[1..row.size - 1].all(pixel => pixel == row[1]))
 }
 
-// The middle column of a view from the front, from top to bottom.
-fn profile_of(layers: Str) -> Text {
-  sketch_of(view_of(layers, 4, :south).picture).lines().map(row => row[3..4]).join("")
-}
+// Outlines.
 
 test "a drop behind an edge is outlined, but a step up and a change of material aren't" {
   expect profile_of("layer;a;a;a;a;layer;.;.;.;a") == "7007001111117"
@@ -141,21 +124,10 @@ test "at every scale, a drop of one cube is outlined and a narrow groove isn't" 
   expect picture.rows.count(row => row[1] == 7) == 2 + inner_outlines
 }
 
-// The row that's this many pixels above the anchor.
-fn row_above(sprite: Sprite, pixels: Int) -> Text {
-  sketch_of(sprite.picture).lines()[sprite.anchor_y - pixels]
-}
-
 test "a stud's top is outlined on its left and right" {
   stud = view_of("layer;aaa;aaa;aaa;aaa;layer;...;...;...;.a.", 4, :south)
   expect [5, 4, 3, 2].map(pixels => row_above(stud, pixels))
     == ["70000777700007", "70007000070007", "70007000070007", "70001111121007"]
-}
-
-test "a shadow reaches the last column of a face, whose middle is on the face's edge" {
-  posts = view_of("layer x4;..a;.a.", 5, :south)
-  expect row_above(posts, 5) == "711111322227"
-  for pixels in 1..=9 { expect row_above(posts, pixels).ends_with("27") }
 }
 
 test "from a corner, both back edges of a block are outlined in its own darkest shade" {
@@ -187,45 +159,6 @@ test "a flat top has no outline inside it at any scale" {
   for row in sketch_of(view_of("layer;aa;aa", scale, facing).picture).lines() {
     expect not row.trim_chars(ascii_set(".7")).contains("7")
   }
-}
-
-test "the front faces the way that the view's name says" {
-  (facing, right, down) = each(
-    (Facing.south, 0, 1),
-    (Facing.south_east, 1, 1),
-    (Facing.east, 1, 0),
-    (Facing.north_east, 1, -1),
-    (Facing.north, 0, -1),
-    (Facing.north_west, -1, -1),
-    (Facing.west, -1, 0),
-    (Facing.south_west, -1, 1),
-  )
-  middle = pixels_of(9, view_of("layer;...;.b.;...", 6, facing))[0]
-  front = pixels_of(9, view_of("layer;...;...;.b.", 6, facing))[0]
-  expect ((front.0 - middle.0).sign(), (front.1 - middle.1).sign()) == (right, down)
-}
-
-test "a post in the middle stays still while an arm swings around it" {
-  facing = each(Facing.all)
-  scale: Scale = each(1, 2, 3, 4, 5, 6)
-  post = "layer x3;.....;..a..;.....;layer;.....;..b..;....."
-  lopsided = view_of("layer;.....;..aaa;....a;{post}", scale, facing)
-  alone = view_of(
-    "layer x4;a;layer;b",
-    scale,
-    if facing.angle == :straight { :south } else { :south_east },
-  )
-  expect pixels_of(9, lopsided) == pixels_of(9, alone)
-}
-
-test "a turning post doesn't jump sideways when its sides run through the middles of pixels" {
-  // Twice the distance from the anchor to the middle of each view.
-  offsets = Facing.all.map(facing => {
-    post = view_of("layer x2;a", 5, facing)
-    post.picture.width - 2 * post.anchor_x
-  })
-
-  expect offsets == List.filled(8, offsets[0])
 }
 
 // The slow way to see a model from the front, with no rays. Returns how far over the ground the
@@ -290,6 +223,111 @@ test "at every scale, stairs from the side are outlined between their treads" {
   expect_outlined(stairs, each(1..=32), each(Facing.south, Facing.north))
 }
 
+// Shadows on the ground.
+
+test "a shadow falls on the ground behind and to the right, if it has a color" {
+  expect sketch_of(view_of("layer x2;a", 4, :south, with_shadow).picture) == """
+    .7777....
+    700007...
+    700007...
+    711117...
+    711117...
+    711117888
+    711117888
+    71111788.
+    711117...
+    .7777....
+    """
+}
+
+test "a shadow that's drawn alone includes the ground under and behind the model" {
+  shadow = shadow_of(Model(1, 1, 2, _ => 'a'), 4, :south)
+  expect (shadow.anchor_x, shadow.anchor_y) == (2, 3)
+  expect sketch_of(shadow.picture) == """
+    ...88888
+    .8888888
+    8888888.
+    88888...
+    """
+}
+
+test "a shadow that falls between the middles of pixels is empty, on any grid" {
+  speck = Model(1, 1, each(4, 9), cell => if cell.z == 3 { 'a' } else { none })
+  expect shadow_of(speck, 1, each(Facing.all))
+    == Sprite { picture: Picture.clear(0, 0), anchor_x: 0, anchor_y: 0 }
+}
+
+// The color of each visible pixel, counted from the anchor, after drawing these in turn.
+fn screen_after(sprites: [Sprite]) -> Map<(Int, Int), Color> {
+  var screen = Map<(Int, Int), Color>()
+  for sprite in sprites {
+    for y, row in sprite.picture.rows {
+      for x, pixel in row {
+        if pixel is some(color) { screen[(x - sprite.anchor_x, y - sprite.anchor_y)] = color }
+      }
+    }
+  }
+
+  screen
+}
+
+test "a shadow with its model over it is the whole view, and paint doesn't change it" (
+  size: (Side, Side, Side),
+  holes: List<CellOf4>,
+  scale: SmallScale,
+  facing: Facing,
+) {
+  palette = Palette { ramps: Map.of_pairs([('a', [0, 1, 2, 3, 4]), ('b', [9])]), ground_shadow: 9 }
+  model = model_without(size, holes.map(hole => vector_of(hole)))
+  shadow = Content.shadows_only.draw(model, palette, scale, facing)
+  expect screen_after([shadow, Content.models_only.draw(model, palette, scale, facing)])
+    == screen_after([Content.whole_views.draw(model, palette, scale, facing)])
+
+  repainted = Model(size.0, size.1, size.2, cell => model.cube(cell).map(_ => 'b'))
+  expect Content.shadows_only.draw(repainted, palette, scale, facing) == shadow
+}
+
+// Facings and the anchor.
+
+test "the front faces the way that the view's name says" {
+  (facing, right, down) = each(
+    (Facing.south, 0, 1),
+    (Facing.south_east, 1, 1),
+    (Facing.east, 1, 0),
+    (Facing.north_east, 1, -1),
+    (Facing.north, 0, -1),
+    (Facing.north_west, -1, -1),
+    (Facing.west, -1, 0),
+    (Facing.south_west, -1, 1),
+  )
+  middle = pixels_of(9, view_of("layer;...;.b.;...", 6, facing))[0]
+  front = pixels_of(9, view_of("layer;...;...;.b.", 6, facing))[0]
+  expect ((front.0 - middle.0).sign(), (front.1 - middle.1).sign()) == (right, down)
+}
+
+test "a post in the middle stays still while an arm swings around it" {
+  facing = each(Facing.all)
+  scale: Scale = each(1, 2, 3, 4, 5, 6)
+  post = "layer x3;.....;..a..;.....;layer;.....;..b..;....."
+  lopsided = view_of("layer;.....;..aaa;....a;{post}", scale, facing)
+  alone = view_of(
+    "layer x4;a;layer;b",
+    scale,
+    if facing.angle == :straight { :south } else { :south_east },
+  )
+  expect pixels_of(9, lopsided) == pixels_of(9, alone)
+}
+
+test "a turning post doesn't jump sideways when its sides run through the middles of pixels" {
+  // Twice the distance from the anchor to the middle of each view.
+  offsets = Facing.all.map(facing => {
+    post = view_of("layer x2;a", 5, facing)
+    post.picture.width - 2 * post.anchor_x
+  })
+
+  expect offsets == List.filled(8, offsets[0])
+}
+
 test "air around a model, or above it, moves and cuts nothing" (
   size: (Side, Side, Side),
   holes: List<CellOf4>,
@@ -305,6 +343,8 @@ test "air around a model, or above it, moves and cuts nothing" (
     == Content.whole_views.draw(padded, with_shadow, scale, facing)
   expect shadow_of(model, scale, facing) == shadow_of(padded, scale, facing)
 }
+
+// How many pixels are drawn before trimming.
 
 test "a mast with no ground shadow is drawn on a narrow picture" {
   mast = Model(1, 1, 100, _ => 'a')
@@ -352,34 +392,4 @@ test "the air around a model adds no pixels to draw" (
     cubes => Camera(cubes, scale, facing.angle).shadow_canvas(cubes)
   )
   expect canvases[1].width <= canvases[0].width + 1 and canvases[1].height <= canvases[0].height + 1
-}
-
-// The color of each visible pixel, counted from the anchor, after drawing these in turn.
-fn screen_after(sprites: [Sprite]) -> Map<(Int, Int), Color> {
-  var screen = Map<(Int, Int), Color>()
-  for sprite in sprites {
-    for y, row in sprite.picture.rows {
-      for x, pixel in row {
-        if pixel is some(color) { screen[(x - sprite.anchor_x, y - sprite.anchor_y)] = color }
-      }
-    }
-  }
-
-  screen
-}
-
-test "a shadow with its model over it is the whole view, and paint doesn't change it" (
-  size: (Side, Side, Side),
-  holes: List<CellOf4>,
-  scale: SmallScale,
-  facing: Facing,
-) {
-  palette = Palette { ramps: Map.of_pairs([('a', [0, 1, 2, 3, 4]), ('b', [9])]), ground_shadow: 9 }
-  model = model_without(size, holes.map(hole => vector_of(hole)))
-  shadow = Content.shadows_only.draw(model, palette, scale, facing)
-  expect screen_after([shadow, Content.models_only.draw(model, palette, scale, facing)])
-    == screen_after([Content.whole_views.draw(model, palette, scale, facing)])
-
-  repainted = Model(size.0, size.1, size.2, cell => model.cube(cell).map(_ => 'b'))
-  expect Content.shadows_only.draw(repainted, palette, scale, facing) == shadow
 }
