@@ -14,17 +14,11 @@
 - A typing mistake is reported with its line, and leaves my last sheet alone.
 
 ## Other rules
-- The camera looks down at about 30 degrees, with no perspective. Edges are rounded to suit the pixel
-  grid, which changes a model's width by under 7% between a straight view and a diagonal one.
 - A cube gets a pixel if it covers that pixel's middle. A middle that's exactly on an edge goes to
   the same side in every facing, so a view can sit half a pixel right of its anchor, or above it.
 - A pixel on the very edge of a face is lit or shadowed as that face is just inside the edge.
-- The sun is high, on the viewer's left and in front, and stays there as a model turns.
-- A crevice reaches a third of a cube from an inside corner, so at scales 1 and 2 few pixels get one.
-- An outline is one pixel wide. It lies on the far side of a silhouette, or of a jump in depth as
-  large as a drop of one cube, and has the nearer material's darkest shade. In a diagonal view, a jump
-  between left and right neighbors has to be about a pixel larger, so that panels aren't speckled.
-- A ramp that runs out of steps stays at its darkest.
+- In a diagonal view, a jump in depth between left and right neighbors has to be about a pixel larger
+  than a drop of one cube to get an outline, so that panels aren't speckled.
 - Views that share a place may have different anchors, and an anchor may lie outside its view.
 - A shadow with no pixels has its anchor at 0, 0, whatever grid its model is on. If no shadow has
   a pixel, their sheet is one clear pixel, so that it can still be opened.
@@ -33,9 +27,6 @@
   file or an earlier one. A letter, a name or the shadow can't be given twice.
 - A file is UTF-8, and its lines end in LF, CR LF or CR. Any other encoding is refused as a file that
   can't be read, with no line number.
-- A color is six hex digits, and its # is optional. A model's or part's name is one word.
-- A layer is repeated at most 1000 times. Otherwise only memory limits a typed grid or a sheet, and
-  a run that uses it up may be killed with no message. The last sheet is left alone.
 - The limit of 128 is on the cubes that a put brings. Air, bases and the host's typed cubes may reach
   further. A put in a part is measured from the part's anchor, and again wherever the part is put.
 - A number in `at` is digits, with or without a minus sign.
@@ -45,13 +36,13 @@
 - `--show` prints no materials and no repeats. It takes a whole model or part, and not `NAME.0`.
 - A row that's just `layer`, `model`, `material` or `shadow` is read as that word, and not as cubes.
   So `--show` gives a frame that has such a row one more column of air on each side.
-- A model or part with no cubes is a mistake, and so is drawing with no models. Only the first
-  mistake is shown. A layer with too few rows, too many or none comes after any mistake among its
-  own rows, and before any on or below the next `layer` line.
+- A model or part with no cubes is a mistake, and so is drawing with no models.
+- Only the first mistake is shown. A layer with too few rows, too many or none comes after any mistake
+  among its own rows, and before any on or below the next `layer` line.
 - A save that fails or is cut short may leave sheets with no index, until the command is run again.
 - A save is refused, and changes nothing, if a file that it would write is a symbolic link. The
   folder itself may be one.
 - A final `/.` in `--out` changes nothing, so `o/./.` is `o` and `./.` is `.`.
-- A save without `--split-shadows` removes `sheet-shadows.svg` and `sheet-shadows.ppm`, whoever made
-  them. It leaves an input, a link or a folder that has one of those names.
+- A save without `--split-shadows` removes the two shadow files whoever made them, but leaves an
+  input, a link or a folder that has one of their names.
 - A save keeps the sheets' permissions, but the index gets those of a new file.
