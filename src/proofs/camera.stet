@@ -223,7 +223,7 @@ proof fn shadow_lines_up(
   require camera.is_aimed_at(model), camera.sees_ground(x, y, point)
   claim camera.sunward(point).rises_through(cell)
       == camera.scene(model).block(cell).shades(x, y) by {
-    cases camera.angle
+    cases camera.scale
   }
 }
 
