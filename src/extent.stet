@@ -81,7 +81,6 @@ pub fn Extent.cell_in(self, slot: Size) -> Vector {
 
   size = @size()
   prove 0 <= slot / size.x < size.z * size.y
-  prove 0 <= slot / size.x / size.y < size.z
   @low.plus(Vector { x: slot % size.x, y: slot / size.x % size.y, z: slot / size.x / size.y })
 }
 

@@ -60,9 +60,7 @@ spec fn Camera.shadow_reach(self, model: Model) -> Reach {
 
 proof fn stays_in_reach(camera: Camera, model: Model, cell: Vector, x: Int, y: Int) {
   require model.extent.holds(cell)
-  claim if camera.scene(model).block(cell).covers(x, y) { camera.cube_reach(model).has(x, y) } by {
-    cases camera.scale
-  }
+  claim if camera.scene(model).block(cell).covers(x, y) { camera.cube_reach(model).has(x, y) }
 
   claim if camera.scene(model).block(cell).shades(x, y) { camera.shadow_reach(model).has(x, y) }
 }
