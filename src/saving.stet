@@ -34,6 +34,8 @@ fn save(folder: Path, outputs: Outputs, inputs: [cli.File]) {
   views = outputs.views.saved_as(svg_in(folder), ppm_in(folder))
   shadows = outputs.shadows?.saved_as(shadow_svg_in(folder), shadow_ppm_in(folder)) else []
   index = NewFile { path: index_in(folder), contents: outputs.index }
+
+  // If several files are in the way, this order decides which one the message names.
   for file in views + [index] + shadows { check_may_replace(file.path, inputs) }
 
   io.make_folders(folder)
@@ -79,8 +81,7 @@ fn index_in(folder: Path) -> Path { "{folder}/sheet.json" }
 // A Path that ends in `/.` can't be given the slash that locks a folder, so those dots are cut off.
 //
 // Text that's cut from the name would count as data, which can't have a slash in a Path. Only a
-// Setting may name any folder, and the way to shorten one is to split it and join the names to
-// keep.
+// Setting may name any folder, so this splits the Setting and joins the names that stay.
 fn folder_path(out: cli.File) -> Path {
   if not out.text().ends_with("/.") { return out.path() }
   names = out.setting().split_settings("/")

@@ -2,7 +2,7 @@
 // the model and its ground shadow are drawn apart, and a whole view is the one over the other.
 part proofs/view
 
-import ./camera { Angle, Camera, DepthJump, Canvas, Scale }
+import ./camera { Angle, Camera, Canvas, DepthJump, Scale }
 import ./lighting
 import ./model { Model }
 import ./palette { Material, Palette, Ramp }
